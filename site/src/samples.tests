@@ -1,0 +1,27 @@
+// Records for tests, drawn as a line of text for each town.
+import time
+import ./ideal { Band, Ideal }
+import ./matches { Matches }
+import ./weather { Records, Town, Weather }
+
+pub const warm_days: Ideal = Ideal { warmth: Band { low: 20 } }
+
+pub fn date(text: Str) -> time.Date { time.Date.parse(text) else panic("that's a date") }
+
+// A `#` is a warm day, a `?` is a warm one with no reading for rain, and anything else is cold.
+table sketched_weather(mark: u8) -> Weather {
+  '#'  => Weather { warmth: 22, wind: 10, rain: 0 }
+  '?'  => Weather { warmth: 22, wind: 10 }
+  else => Weather { warmth: 5, wind: 10, rain: 0 }
+}
+
+pub fn sketched_records(lines: [Text]) -> Records {
+  towns = List.filled_by(lines.size, town => Town {
+    name: "Town {town}",
+    days: lines[town].bytes.map(sketched_weather),
+  })
+
+  Records { first_date: date("2026-01-01"), day_count: lines[0].size, towns }
+}
+
+pub fn sketched_matches(lines: [Text]) -> Matches { Matches(sketched_records(lines), warm_days) }

@@ -1,0 +1,37 @@
+// The daily weather of several towns, over the same run of days.
+import time
+
+// Degrees Celsius, kilometers an hour or millimeters. It's a decimal so that a reading on the very
+// edge of a range compares exactly.
+pub type Amount = Decimal(3)
+
+pub table Measure | label: Str {
+  warmth          | "Warmth"
+  wind            | "Wind"
+  rain            | "Rain"
+}
+
+// One day in one town. A reading that's missing is none.
+pub data Weather { warmth: Amount? = none, wind: Amount? = none, rain: Amount? = none }
+
+pub fn Weather.reading(self, measure: Measure) -> Amount? {
+  match measure {
+    :warmth => @warmth
+    :wind => @wind
+    :rain => @rain
+  }
+}
+
+pub fn Weather.is_complete(self) -> Bool {
+  @warmth is not none and @wind is not none and @rain is not none
+}
+
+pub data Town { name: Text, days: List<Weather> }
+
+// Towns and days are known by their positions here, counting from 0.
+pub data Records { first_date: time.Date, day_count: Size, towns: List<Town> }
+  where day_count > 0 and towns.size > 0 and every town in towns { town.days.size == day_count }
+
+pub fn Records.date(self, day: Int) -> time.Date {
+  @first_date.plus_days(day) else panic("a recorded day is on the calendar")
+}
