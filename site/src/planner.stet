@@ -1,0 +1,130 @@
+// Finds the happiest route, by reading it off the layers from day 0.
+import ./layers { Choice, all_layers, are_best, is_no_better, score_from }
+import ./matches { Matches }
+import ./route { Limits, Stay, is_allowed, is_route, perfect_days, perfect_days_in }
+
+pub data Plan {
+  stays: List<Stay>,
+  score: Int,
+  // The best score with no moves, with at most one, and so on up to the limit.
+  scores_by_moves: List<Int>,
+}
+
+// There's no plan only if the records are shorter than the shortest stay.
+pub fn plan(matches: Matches, limits: Limits) -> Plan? {
+  claim (result is none) == (matches.day_count < limits.shortest_stay)
+  claim if result is some(best) {
+    is_route(best.stays, matches, limits) and best.score == perfect_days(best.stays, matches)
+  }
+
+  // She's never nowhere, and never in two towns at once.
+  claim if result is some(best) {
+    every day in 0..matches.day_count { best.stays.count(stay => stay.covers(day)) == 1 }
+  }
+
+  // No route has more perfect days, and none has as many with fewer moves.
+  claim if result is some(best) {
+    every other: List<Stay> {
+      if is_route(other, matches, limits) {
+        perfect_days(other, matches) <= best.score
+          and (perfect_days(other, matches) < best.score or other.size >= best.stays.size)
+      }
+    }
+  }
+
+  if matches.day_count < limits.shortest_stay { return none }
+  layers = all_layers(matches, limits)
+  moves = fewest_best_moves(layers)
+  prove every other: List<Stay> {
+    if is_route(other, matches, limits) {
+      perfect_days(other, matches) <= layers[other.size - 1][0].score
+    }
+  } by {
+    no_route_beats_the_layers(other, 0, layers, matches, limits)
+  }
+
+  stays = follow(layers, moves, matches, limits)
+  prove every day in 0..matches.day_count { stays.count(stay => stay.covers(day)) == 1 } by {
+    route.covers_days_once(stays, stays.size, day, matches, limits)
+  }
+
+  Plan {
+    stays,
+    score: layers[moves][0].score,
+    scores_by_moves: layers.map(layer => layer[0].score),
+  }
+}
+
+fn fewest_best_moves(layers: [List<Choice>]) -> Size {
+  proved require layers.size > 0 and every layer in layers { layer.size > 0 }
+  claim result < layers.size
+  claim every layer in layers { layer[0].score <= layers[result][0].score }
+  claim every moves in 0..result { layers[moves][0].score < layers[result][0].score }
+
+  var best: Size = 0
+  for moves, layer in layers {
+    if layer[0].score > layers[best][0].score { best = moves }
+  }
+
+  best
+}
+
+fn follow(layers: [List<Choice>], moves: Size, matches: Matches, limits: Limits) -> List<Stay> {
+  proved require moves < layers.size
+    and moves <= limits.most_moves
+    and are_best(layers, matches, limits.shortest_stay)
+  proved require limits.shortest_stay <= matches.day_count
+  claim is_route(result, matches, limits) and result.size <= moves + 1
+  claim perfect_days(result, matches) == layers[moves][0].score
+
+  var stays = List<Stay>(), day: Size = 0
+  while day < matches.day_count {
+    invariant stays.size <= moves + 1 and day <= matches.day_count
+    invariant if stays.is_empty() {
+      day == 0
+    } else {
+      stays[0].from == 0 and stays[stays.size - 1].to == day
+    }
+
+    invariant every i in 1..stays.size { stays[i].from == stays[i - 1].to }
+    invariant every stay in stays { is_allowed(stay, matches, limits.shortest_stay) }
+    invariant if day < matches.day_count {
+      stays.size <= moves
+        and day < layers[moves - stays.size].size
+        and perfect_days(stays, matches) + layers[moves - stays.size][day].score
+          == layers[moves][0].score
+    } else {
+      perfect_days(stays, matches) == layers[moves][0].score
+    }
+
+    next = layers[moves - stays.size][day].stay
+    stays.push(next)
+    day = next.to
+  }
+
+  stays
+}
+
+// From any of its stays on, a route scores no more than the layer for the moves that it has left.
+proof fn no_route_beats_the_layers(
+  stays: [Stay],
+  at: Int,
+  layers: [List<Choice>],
+  matches: Matches,
+  limits: Limits,
+) {
+  require is_route(stays, matches, limits) and 0 <= at < stays.size
+  require layers.size == limits.most_moves + 1 and are_best(layers, matches, limits.shortest_stay)
+  claim stays[at].from < layers[stays.size - 1 - at].size
+  claim perfect_days(stays[at..], matches)
+    <= score_from(stays[at].from, layers[stays.size - 1 - at])
+  decreases stays.size - at
+
+  moves = stays.size - 1 - at
+  if moves == 0 {
+    prove is_no_better(stays[at], layers[0], [], matches)
+  } else {
+    no_route_beats_the_layers(stays, at + 1, layers, matches, limits)
+    prove is_no_better(stays[at], layers[moves], layers[moves - 1], matches)
+  }
+}

@@ -1,0 +1,49 @@
+// What a route is, and the rules that every route has to keep. planner.stet finds the best one.
+import ./matches { Matches }
+
+// Some days in one town, from day `from` up to but not including day `to`. A route is a list of
+// them.
+pub data Stay { town: Size, from: Size, to: Size }
+
+pub fn Stay.length(self) -> Int { Int(@to) - @from }
+
+pub fn Stay.covers(self, day: Int) -> Bool { @from <= day < @to }
+
+pub data Limits { most_moves: Size, shortest_stay: Size } where shortest_stay >= 1
+
+// The stay is in a real town on recorded days, and is long enough.
+pub spec fn is_allowed(stay: Stay, matches: Matches, shortest_stay: Int) -> Bool {
+  stay.town < matches.rows.size and stay.from + shortest_stay <= stay.to <= matches.day_count
+}
+
+// The stays run from the first day to the last with no gap or overlap, and keep both limits.
+pub spec fn is_route(stays: [Stay], matches: Matches, limits: Limits) -> Bool {
+  1 <= stays.size <= limits.most_moves + 1
+    and stays[0].from == 0
+    and stays[stays.size - 1].to == matches.day_count
+    and (every i in 1..stays.size { stays[i].from == stays[i - 1].to })
+    and every stay in stays { is_allowed(stay, matches, limits.shortest_stay) }
+}
+
+pub spec fn perfect_days_in(stay: Stay, matches: Matches) -> Int {
+  if not is_allowed(stay, matches, 0) { return 0 }
+  matches.rows[stay.town][stay.from..stay.to].count(is_perfect => is_perfect)
+}
+
+pub spec fn perfect_days(stays: [Stay], matches: Matches) -> Int {
+  stays.sum(stay => perfect_days_in(stay, matches))
+}
+
+// A route's first few stays cover each day once, up to the end of the last of them.
+pub proof fn covers_days_once(
+  stays: [Stay],
+  few: Int,
+  day: Size,
+  matches: Matches,
+  limits: Limits,
+) {
+  require is_route(stays, matches, limits) and 1 <= few <= stays.size
+  claim stays[..few].count(stay => stay.covers(day)) == Int(day < stays[few - 1].to)
+
+  if few > 1 { covers_days_once(stays, few - 1, day, matches, limits) }
+}
