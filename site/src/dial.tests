@@ -1,0 +1,30 @@
+test "a thumb at its own end sets no limit" {
+  warmth = Dial(:metric, :warmth)
+  expect warmth.band(Span { low: -10, high: 40 }) == Band {}
+  expect warmth.band(Span { low: -9, high: 39 }) == Band { low: -9, high: 39 }
+  expect warmth.band(Span { low: 40, high: 40 }) == Band { low: 40 }
+  expect Dial(:imperial, :rain).band(Span { low: 0, high: 10 }) == Band { high: 2.54 }
+}
+
+test "a span is put in words" {
+  rain = Dial(:metric, :rain)
+  expect rain.describe(Span { low: 0, high: 20 }) == "anything"
+  expect rain.describe(Span { low: 0, high: 0 }) == "none at all"
+  expect rain.describe(Span { low: 0, high: 3 }) == "up to 3 mm"
+  expect rain.describe(Span { low: 3, high: 3 }) == "exactly 3 mm"
+  expect rain.describe(Span { low: 3, high: 20 }) == "3 mm or more"
+  expect Dial(:metric, :warmth).describe(Span { low: -10, high: 0 }) == "up to 0 °C"
+  expect Dial(:imperial, :rain).describe(Span { low: 7, high: 30 }) == "0.07 to 0.3 in"
+}
+
+test "every metric position comes back from imperial units" {
+  measure = each(Measure.warmth, Measure.wind, Measure.rain)
+  (metric, imperial) = (Dial(:metric, measure), Dial(:imperial, measure))
+  for notch in metric.min..=metric.max {
+    span = Span { low: notch, high: notch }
+    there = imperial.translate(span, metric)
+    expect metric.translate(there, imperial) == span
+    expect (there.low == imperial.min) == (notch == metric.min)
+    expect (there.high == imperial.max) == (notch == metric.max)
+  }
+}
