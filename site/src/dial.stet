@@ -2,7 +2,7 @@
 import json { Json }
 import ./ideal { Band }
 import ./units { System, Unit, unit_for }
-import ./weather { Amount, Measure }
+import ./weather { Amount, Measure, Records }
 
 // Where the two thumbs are.
 pub data Span { low: i16, high: i16 } where low <= high
@@ -67,4 +67,18 @@ pub fn Dial.describe(self, span: Span) -> Text {
     (true, true) if span.low == span.high => "exactly {low} {@unit.symbol}"
     (true, true) => "{low} to {high} {@unit.symbol}"
   }
+}
+
+// How many readings are nearest to each notch, from the lowest notch to the highest.
+pub fn Dial.histogram(self, records: Records, measure: Measure) -> List<Int> {
+  var counts = List.filled(Int(@max) - @min + 1, 0)
+  for town in records.towns {
+    for weather in town.days {
+      if weather.reading(measure) is some(amount) {
+        counts[Int(@nearest_notch(amount)) - @min] += 1
+      }
+    }
+  }
+
+  counts
 }

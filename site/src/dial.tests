@@ -1,3 +1,5 @@
+import ./samples { sketched_records }
+
 test "a thumb at its own end sets no limit" {
   warmth = Dial(:metric, :warmth)
   expect warmth.band(Span { low: -10, high: 40 }) == Band {}
@@ -27,4 +29,11 @@ test "every metric position comes back from imperial units" {
     expect (there.low == imperial.min) == (notch == metric.min)
     expect (there.high == imperial.max) == (notch == metric.max)
   }
+}
+
+test "the histogram counts each reading that's there" {
+  records = sketched_records(["#.?", "..."])
+  warmth = Dial(:metric, :warmth).histogram(records, :warmth)
+  expect (warmth.size, warmth[15], warmth[32], warmth.sum()) == (51, 4, 2, 6)
+  expect Dial(:metric, :rain).histogram(records, :rain)[0] == 5
 }

@@ -1,7 +1,9 @@
 // Records for tests, drawn as a line of text for each town.
 import time
 import ./ideal { Band, Ideal }
+import ./journey { Journey }
 import ./matches { Matches }
+import ./route { Limits }
 import ./weather { Records, Town, Weather }
 
 pub const warm_days: Ideal = Ideal { warmth: Band { low: 20 } }
@@ -25,3 +27,7 @@ pub fn sketched_records(lines: [Text]) -> Records {
 }
 
 pub fn sketched_matches(lines: [Text]) -> Matches { Matches(sketched_records(lines), warm_days) }
+
+pub fn sketched_journey(lines: [Text], most_moves: Size, shortest_stay: Size) -> Journey {
+  Journey(sketched_records(lines), warm_days, Limits { most_moves, shortest_stay })
+}

@@ -1,0 +1,134 @@
+// The panel in which she shapes her ideal day and limits her travel.
+import widgets/range_slider { Range }
+import ./dial { Dial, Span }
+import ./state
+import ./units { System }
+import ./weather { Measure }
+import ./wishes { Mood, move_limit, stay_limit }
+
+pub view Controls() {
+  <aside class="controls">
+    <section>
+      <header>
+        <h2>"Your ideal day"</h2>
+        <div class="segmented" role="group" aria-label="Units">
+          <UnitsButton system={:metric} label="°C"/>
+          <UnitsButton system={:imperial} label="°F"/>
+        </div>
+      </header>
+      <Moods/>
+      for measure in Measure.all {
+        <RangeControl measure={measure} key={state.wishes.system}/>
+      }
+    </section>
+    <section>
+      <h2>"Your travels"</h2>
+      <MovesControl/>
+      <StayControl/>
+    </section>
+  </aside>
+}
+
+view UnitsButton(system: System, label: Str) {
+  <button
+    class="small"
+    aria-pressed={state.wishes.system == system}
+    on.click={state.set_system(system)}
+  >
+    {label}
+  </button>
+}
+
+view Moods() {
+  <div class="moods" role="group" aria-label="Ready-made days">
+    for mood in Mood.all {
+      is_chosen = state.wishes.spans == mood.spans(state.wishes.system)
+      <button class="small" aria-pressed={is_chosen} on.click={state.set_mood(mood)}>
+        {mood.label}
+      </button>
+    }
+  </div>
+}
+
+view RangeControl(measure: Measure) {
+  live dial = Dial(state.wishes.system, measure)
+  live span: Span = state.wishes.spans.of(measure)
+  live counts = @dial.histogram(state.world.records, measure)
+  var thumbs = Range { low: @span.low, high: @span.high }
+
+  // The slider needs a var of its own, which has to follow a mood or another tab's change.
+  task follow_span {
+    restart on @span
+
+    @thumbs = Range { low: @span.low, high: @span.high }
+  }
+
+  <div class="control {measure.name}">
+    <p><span>{measure.label}</span><output>{@dial.describe(@span)}</output></p>
+    <Bars
+      heights={@counts}
+      first_lit={Int(@span.low) - @dial.min}
+      last_lit={Int(@span.high) - @dial.min}
+    />
+    <range_slider.Slider
+      aria-label={measure.label}
+      low_label="Least {measure.name}"
+      high_label="Most {measure.name}"
+      min={@dial.min}
+      max={@dial.max}
+      value={edit @thumbs}
+      on.input={state.set_span(measure, Span { low: i16(@thumbs.low), high: i16(@thumbs.high) })}
+    />
+  </div>
+}
+
+// How common each reading is. Square roots keep the dry days from flattening all the wet ones.
+view Bars(heights: [Int], first_lit: Int, last_lit: Int) {
+  live tallest = F64(max(heights.max() else 1, 1))
+
+  <div class="bars" aria-hidden="true">
+    for i, height in heights key i {
+      <span
+        class.lit={first_lit <= i <= last_lit}
+        style.height="{100.0 * (F64(height) / @tallest).sqrt()}%"
+      ></span>
+    }
+  </div>
+}
+
+view MovesControl() {
+  live moves = state.wishes.most_moves
+
+  <div class="control moves">
+    <p><label for="moves">"Most moves"</label><output>"{@moves}"</output></p>
+    <input
+      id="moves"
+      type="range"
+      min="0"
+      max={move_limit}
+      value={@moves}
+      on.input={state.set_most_moves(value)}
+    />
+    <small>{state.journey.advice_on_moves()}</small>
+  </div>
+}
+
+view StayControl() {
+  live days = state.wishes.shortest_stay
+
+  <div class="control stay">
+    <p>
+      <label for="stay">"Shortest stay"</label>
+      <output>{Int(@days).with_noun("day", "days")}</output>
+    </p>
+    <input
+      id="stay"
+      type="range"
+      min="1"
+      max={stay_limit}
+      value={@days}
+      on.input={state.set_shortest_stay(value)}
+    />
+    <small>"The first and last stays count too."</small>
+  </div>
+}

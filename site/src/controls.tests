@@ -1,0 +1,45 @@
+import test_tabs { css, open_tab }
+
+with test_tabs
+
+const settings: Text = ".control output"
+
+test "the sliders say what they mean, and are kept after a reload" {
+  tab = open_tab("/")
+  expect tab.texts(css(settings)) == ["18 to 26 °C", "up to 22 km/h", "up to 1 mm", "6", "21 days"]
+  tab.type("Least warmth", "12")
+  tab.type("Most wind", "50")
+  tab.type("Most rain", "0")
+  tab.type("Most moves", "3")
+  tab.type("Shortest stay", "1")
+  tab.reload()
+  expect tab.texts(css(settings)) == ["12 to 26 °C", "anything", "none at all", "3", "1 day"]
+}
+
+test "a mood moves the thumbs, and is let go when one of them is moved" {
+  tab = open_tab("/")
+  tab.click("Beach")
+  expect (tab.value("Least warmth"), tab.value("Most warmth")) == ("27", "35")
+  expect tab.attribute("Beach", "aria-pressed") == "true"
+  tab.type("Most warmth", "33")
+  expect tab.texts(css(".warmth output")) == ["27 to 33 °C"]
+  expect tab.attribute("Beach", "aria-pressed") == "false"
+}
+
+test "switching units and back changes nothing" {
+  tab = open_tab("/")
+  before = tab.screen()
+  tab.click("°F")
+  tab.click("°F")
+  expect tab.texts(css(settings))[..3] == ["64 to 79 °F", "up to 13.5 mph", "up to 0.04 in"]
+  expect (tab.value("Least warmth"), tab.value("Most warmth")) == ("64", "79")
+  tab.click("°C")
+  expect tab.screen() == before
+}
+
+test "two tabs keep each other's changes" {
+  (one, other) = (open_tab("/"), open_tab("/"))
+  one.type("Least warmth", "10")
+  other.type("Most warmth", "30")
+  expect one.texts(css(".warmth output")) == ["10 to 30 °C"]
+}
