@@ -1,6 +1,6 @@
 @import "stet/look";
 
-@palette { color: #f4c86a; gray: cool }
+@palette { color: #5b63c7 }
 
 :root {
   --radius: 12px;
@@ -18,11 +18,11 @@ body {
   background: radial-gradient(70rem 34rem at 78% -8rem, #3a2a58, transparent) no-repeat var(--night);
 }
 
-h1, h2 { font-weight: 400; letter-spacing: 0; }
+h1, h2 { font-family: var(--font-heading); font-weight: 400; letter-spacing: 0; }
 hgroup p, small { color: var(--soft-ink); }
 button.primary { background: var(--gold); color: var(--night); }
 
-.page { max-width: 100rem; margin: auto; padding: 1rem 1.5rem 2.5rem; }
+.page { background: none; max-width: 100rem; margin: auto; padding: 1rem 1.5rem 2.5rem; }
 
 .page header {
   display: flex;
@@ -42,9 +42,6 @@ main {
   align-items: start;
   gap: 1.25rem 1.75rem;
 }
-
-.stage { grid-area: stage; }
-.stage h2 { font-size: clamp(1.6rem, 3vw, 2.3rem); line-height: 1.15; color: var(--gold); }
 
 @media (max-width: 56rem) {
   .page { padding-inline: 0.9rem; }

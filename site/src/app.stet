@@ -1,19 +1,13 @@
 import icons { Icon }
 import ./controls { Controls }
+import ./stage { Stage }
 import ./state
 
 view Page() {
   <div class="page dark">
     <Masthead/>
     <main>
-      <section class="stage">
-        <header>
-          <hgroup role="status">
-            <h2>{state.journey.headline()}</h2>
-            <p>{state.journey.summary()}</p>
-          </hgroup>
-        </header>
-      </section>
+      <Stage/>
       <Controls/>
     </main>
   </div>

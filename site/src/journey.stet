@@ -77,3 +77,9 @@ pub fn Journey.advice_on_moves(self) -> Text {
   gain = scores[moves] - scores[moves - 1]
   "One fewer would cost {gain.with_noun("perfect day", "perfect days")}."
 }
+
+pub fn Journey.town_scores(self) -> Text {
+  List
+    .filled_by(@records.towns.size, town => "{@town_name(town)} has {@town_score(town)}.")
+    .join(" ")
+}

@@ -1,0 +1,127 @@
+// Paints a length of one town's ribbon: the cloth, the weather that's woven into it, and the
+// flowers.
+import browser
+import math { tau }
+import ./colors
+import ./geometry { Point }
+import ./layout { Lane, Layout }
+import ./pen { Pen, add_dot, fill_dot, fill_with, stroke_with }
+import ./route { Stay }
+import ./units { Unit }
+import ./weather { Weather }
+
+// `days` and `blooms` cover all of the records. A bloom goes from 0, which is shut, to 1.
+pub data Ribbon { layout: Layout, lane: Lane, piece: Stay, days: [Weather], blooms: [F64] }
+
+pub fn Ribbon.paint(self, pen: Pen) {
+  @paint_cloth(pen)
+  @paint_rain(pen)
+  @paint_warmth(pen)
+  @paint_light(pen)
+  for day in @piece.from..@piece.to {
+    if @blooms[day] > 0.0 { @paint_flower(pen, day) }
+  }
+}
+
+// Adds the outline of some days to the pen's path.
+pub fn Ribbon.add_outline(self, pen: Pen, from: Int, to: Int) {
+  (left, right) = (@layout.x(from), @layout.x(to))
+  steps = ((right - left) / 10.0).ceil().to_int_clamped(1, 1000)
+  xs = List.filled_by(steps + 1, step => left + (right - left) * F64(step) / F64(steps))
+  pen.move_to(left, @lane.y(left, 1.0))
+  for x in xs { pen.line_to(x, @lane.y(x, 0.0)) }
+  for x in reverse xs { pen.line_to(x, @lane.y(x, 1.0)) }
+}
+
+// A day with a missing reading is a hole in the cloth.
+fn Ribbon.paint_cloth(self, pen: Pen) {
+  pen.begin_path()
+  for (from, to) in runs(@piece, day => @days[day].is_complete()) {
+    if @days[from].is_complete() { @add_outline(pen, from, to) }
+  }
+
+  fill_with(pen, colors.cloth)
+}
+
+// Rain hangs from the top edge, and reaches halfway down at 30 mm.
+fn Ribbon.paint_rain(self, pen: Pen) {
+  pen.fill_style = "{colors.rain}70"
+  width = min(@layout.day_width() * 0.6, 3.0)
+  for day in @piece.from..@piece.to {
+    if @days[day].rain is some(rain) and rain > 0 {
+      x = @layout.noon_x(day)
+      depth = 0.5 * min(Unit.millimeters.number(rain) / 30.0, 1.0).sqrt()
+      pen.fill_rect(x - width / 2.0, @lane.y(x, 0.0), width, depth * @lane.height)
+    }
+  }
+}
+
+// Warmth is a line that's at the bottom edge at -10 °C, and at the top edge at 40 °C.
+fn Ribbon.paint_warmth(self, pen: Pen) {
+  pen.begin_path()
+  for day in @piece.from..@piece.to {
+    warmth = @days[day].warmth else continue
+    x = @layout.noon_x(day)
+    y = @lane.y(x, ((40.0 - Unit.celsius.number(warmth)) / 50.0).clamp(0.0, 1.0))
+    is_joined = day > @piece.from and @days[day - 1].warmth is not none
+    if is_joined { pen.line_to(x, y) } else { pen.move_to(x, y) }
+  }
+
+  stroke_with(pen, "#ffab8766", 1.0)
+}
+
+fn Ribbon.paint_light(self, pen: Pen) {
+  sheen = pen.create_linear_gradient(
+    0,
+    @lane.middle - @lane.height / 2.0,
+    0,
+    @lane.middle + @lane.height / 2.0,
+  )
+  sheen.add_color_stop(0, colors.of_town(@piece.town, lightness: 68))
+  sheen.add_color_stop(1, colors.of_town(@piece.town, lightness: 44))
+  pen.fill_style = sheen
+  alpha = pen.global_alpha
+  for (from, to) in runs(@piece, day => @blooms[day]) {
+    if @blooms[from] == 0.0 { continue }
+    pen.global_alpha = alpha * @blooms[from]
+    pen.begin_path()
+    @add_outline(pen, from, to)
+    pen.fill()
+  }
+
+  pen.global_alpha = alpha
+}
+
+fn Ribbon.paint_flower(self, pen: Pen, day: Int) {
+  // Steps of an irrational size scatter the flowers evenly, and the same way each time.
+  turn = F64(day + 31 * @piece.town)
+  (depth, bulk) = ((turn * 0.618034).floor_mod(1.0), (turn * 0.414214).floor_mod(1.0))
+  x = @layout.noon_x(day)
+  at = Point { x, y: @lane.y(x, 0.14 + 0.72 * depth) }
+  largest = @lane.height * (0.07 + 0.025 * @layout.day_width()).clamp(0.0, 0.2)
+  radius = largest * (0.4 + 0.6 * bulk * bulk) * @blooms[day]
+
+  pen.begin_path()
+  for petal in 0..5 {
+    add_dot(pen, at.away(turn + tau * F64(petal) / 5.0, radius * 0.6), radius * 0.4)
+  }
+
+  fill_with(pen, colors.of_town(@piece.town, lightness: 94))
+  fill_dot(pen, at, radius * 0.28, "#e9a82f")
+}
+
+// Splits a piece into runs of days that are alike, since neighbors that are painted apart show a
+// seam.
+fn runs<T: Equal>(piece: Stay, kind_of: fn(Int) -> T) -> List<(Int, Int)> {
+  var found = List<(Int, Int)>(), start: Int = piece.from
+  for end in piece.from + 1..=piece.to {
+    if end == piece.to or kind_of(end) != kind_of(start) {
+      found.push((start, end))
+      start = end
+    }
+  }
+
+  found
+}
+
+expect runs(Stay { town: 0, from: 2, to: 7 }, day => day / 3) == [(2, 3), (3, 6), (6, 7)]
