@@ -1,0 +1,31 @@
+fn described(row: Str, system: System = :metric) -> Text? {
+  Header.read(row.split(',').map(cell => "{cell}"), system)?.describe()
+}
+
+test "a column's name gives its unit, or else the system does" {
+  expect described("Date,Temp (°F),wind_m/s,Rain in mm", system: :imperial)
+    == "Warmth is “Temp (°F)” in °F, wind is “wind_m/s” in m/s, and rain is “Rain in mm” in mm."
+  expect described("day,rain,wind,warmth", system: :imperial)
+    == "Warmth is “warmth” in °F, wind is “wind” in mph, and rain is “rain” in in."
+}
+
+test "the right columns are picked from a crowd" {
+  expect described("date,tavg,tmin,tmax,prcp,snow,wdir,wspd")
+    == "Warmth is “tmax” in °C, wind is “wspd” in km/h, and rain is “prcp” in mm."
+  expect described(
+    "time,wind_direction,wind_gusts_max,highest wind,temp_min,temp_mean,rain_hours,rain_sum"
+  ) == "Warmth is “temp_mean” in °C, wind is “highest wind” in km/h, and rain is “rain_sum” in mm."
+}
+
+test "a station's name is preferred to its code" {
+  expect Header.read(["STATION", "NAME", "DATE", "AWND", "PRCP", "TMAX"], :metric)?.town == 1
+}
+
+test "a row that lacks a column isn't a header" {
+  expect described(each("date,temp,wind", "temp,wind,rain", "Windsor,2026-01-01,1,2,3")) is none
+}
+
+test "the word in means inches only at the end of a name" {
+  expect unit_in("Rain (in)", :rain) == :inches
+  expect unit_in("Rain in town", :rain) is none
+}
