@@ -1,0 +1,144 @@
+// Reads pasted text, which is one or more tables. A table names its towns in a column, or else
+// comes after a title such as "# Lisbon".
+import csv
+import time { Date }
+import unicode
+import ./cells { read_cell, read_date }
+import ./header { Column, Header }
+import ./sheet { Sheet, town_limit }
+import ./units { System }
+import ./weather { Amount, Measure, Weather }
+
+pub data Problem { line: Int, message: Text }
+
+// `notes` say how the text was understood, for her to check.
+pub data Reading { sheet: Sheet, notes: List<Text> }
+
+type Reader {
+  system: System,
+  sheet: Sheet = Sheet(),
+  notes: List<Text> = [],
+  line: Int = 0,
+  title: Text = "",
+  header: Header? = none,
+  separator: csv.Separator = ',',
+  // A download often has a few lines of its own above the header. So until a table has begun, a
+  // line that can't be read is only a problem if no header follows it.
+  has_table_begun: Bool = false,
+  doubt: Problem? = none,
+}
+
+// A column that doesn't name its unit is taken to be in `system`.
+pub fn read(text: Str, system: System) -> Reading fails Problem {
+  var reader = Reader { system }
+  for index, line in text.lines() {
+    reader.line = index + 1
+    if line.trim().strip_prefix("#") is some(title) {
+      reader.begin_town(title)
+    } else {
+      reader.read_line(line)
+    }
+  }
+
+  reader.raise_doubt()
+  Reading { sheet: reader.sheet, notes: reader.notes }
+}
+
+fn Reader.problem(self, message: Str) -> Problem { Problem { line: @line, message } }
+
+fn Reader.raise_doubt(self) {
+  if @doubt is some(problem) { fail problem }
+}
+
+fn Reader.note(edit self, text: Str) {
+  if not @notes.has(text) { @notes.push(text) }
+}
+
+fn Reader.begin_town(edit self, title: Str) {
+  @raise_doubt()
+
+  // A spreadsheet pads a title with empty cells.
+  @title = title.trim_chars(ascii_set(" \t,;#"))
+  @has_table_begun = false
+}
+
+fn Reader.read_line(edit self, line: Str) {
+  row = split(line, @separator)
+  if row.all(cell => cell.is_empty()) { return }
+  if @header is some(header) and read_date(cell_at(row, header.date)) is some(date) {
+    @raise_doubt()
+    @add_row(row, copy header, date)
+  } else if not @read_header(line) {
+    if @doubt is none { @doubt = @problem(@complaint(row)) }
+    if @has_table_begun { @raise_doubt() }
+  }
+}
+
+fn Reader.complaint(self, row: [Text]) -> Text {
+  header = @header else return "The first row should name the columns: date, warmth, wind and rain."
+  if row.size == 1 {
+    return "This doesn’t split into the header’s columns. If it’s a town’s name, put # before it."
+  }
+
+  "“{cell_at(row, header.date).first_bytes(40)}” should be a date such as 2026-03-09."
+}
+
+// Returns false if the line isn't a header.
+fn Reader.read_header(edit self, line: Str) -> Bool {
+  separator = csv.guess_separator(line)
+  header = Header.read(split(line, separator), @system) else return false
+  @note(header.describe())
+  if @doubt.take() is some(doubt) {
+    @note("Skipped the text from line {doubt.line} down to the header on line {@line}.")
+  }
+
+  (@header, @separator, @has_table_begun) = (header, separator, true)
+  true
+}
+
+fn Reader.add_row(edit self, row: [Text], header: Header, date: Date) {
+  if row.size > header.width and row[header.width..].any(cell => not cell.is_empty()) {
+    fail @problem("This row has {row.size} cells, but the header has {header.width}.")
+  }
+
+  town: Text = if header.town is some(at) { cell_at(row, at) } else { @title }
+  if town.is_empty() {
+    fail @problem(
+      "Which town is this? Name it in a town column, or on a line such as “# Lisbon” above its table."
+    )
+  }
+
+  weather = Weather {
+    warmth: @reading(row, header.warmth, :warmth),
+    wind: @reading(row, header.wind, :wind),
+    rain: @reading(row, header.rain, :rain),
+  }
+
+  match @sheet.add(town, date, weather) {
+    :added => @has_table_begun = true
+    :too_many_towns => fail @problem("There’s room for only {town_limit} towns.")
+    :contradicted => fail @problem("{town} already has different readings for {date}.")
+  }
+}
+
+fn Reader.reading(self, row: [Text], column: Column, measure: Measure) -> Amount? {
+  cell = cell_at(row, column.at)
+  match read_cell(cell, measure, column.unit) {
+    :reading(amount) => amount
+    :missing => none
+    :unreadable => fail @problem(
+      "“{cell.first_bytes(40)}” should be a number for {measure.name}, or left blank."
+    )
+  }
+}
+
+// A line whose quotes don't pair up is left as one cell.
+fn split(line: Str, separator: csv.Separator) -> List<Text> {
+  rows = csv.rows(line, separator) catch _ { return [line] }
+  rows.flat_map(row => row.map(cell => "{unicode.trim(cell)}"))
+}
+
+// A row may leave off its last cells.
+fn cell_at(row: [Text], at: Size) -> Str {
+  if at < row.size { row[at] } else { "" }
+}

@@ -1,0 +1,79 @@
+import ./samples { date }
+import ./weather { Records }
+
+const heading = "town,date,warmth,wind,rain\n"
+
+fn records_in(text: Str) -> Records {
+  read(text, :metric).sheet.records(none) else panic("the text has rows")
+}
+
+fn problem_in(text: Str) -> Text {
+  _ = read(text, :metric) catch problem { return "{problem.line}: {problem.message}" }
+  "none"
+}
+
+test "rows can come in any order, and what's left out is missing" {
+  records = records_in(
+    heading
+      + "Oslo,2026-01-03,-2,10,0\r\n\n\"Bath, UK\",2026-01-02,8,,1\n,,,,\nOSLO,2026-01-01,1,2\n"
+  )
+  expect records.first_date == date("2026-01-01")
+  expect records.towns.map(town => town.name) == ["Oslo", "Bath, UK"]
+  expect records.towns[0].days
+    == [Weather { warmth: 1, wind: 2 }, Weather {}, Weather { warmth: -2, wind: 10, rain: 0 }]
+  expect records.towns[1].days == [Weather {}, Weather { warmth: 8, rain: 1 }, Weather {}]
+}
+
+test "each titled table can have its own preamble, separator and units, or use the last header" {
+  text = "# Austin\nlatitude,longitude\n30.3,-97.7\n\ntime,temp (°F),wind (mph),rain (inch)\n2026-05-01,68,10,1\n"
+    + "# Köln;;;\nrain;wind;temp;date\n0,5;7;12,5;1.5.2026\n# Bonn\n0;1;2;1.5.2026\n"
+  expect records_in(text).towns.map(town => (town.name, town.days[0])) == [
+    ("Austin", Weather { warmth: 20, wind: 16.093, rain: 25.4 }),
+    ("Köln", Weather { warmth: 12.5, wind: 7, rain: 0.5 }),
+    ("Bonn", Weather { warmth: 2, wind: 1, rain: 0 }),
+  ]
+  expect read(text, :metric).notes.has("Skipped the text from line 2 down to the header on line 5.")
+}
+
+test "a mistake is reported with its line" {
+  expect problem_in("\nOslo,2026-01-01,1,2,3").starts_with("2: The first row should name")
+  expect problem_in(heading + "Oslo,1/2/2026,1,2,3").starts_with("2: “1/2/2026” should be a date")
+  expect problem_in(heading + "Oslo,2026-01-01,1,calm,3")
+    .starts_with("2: “calm” should be a number for wind")
+  expect problem_in(heading + "Oslo,2026-01-01,1,5,2,3").starts_with("2: This row has 6 cells")
+  expect problem_in(heading + "\"Oslo,2026-01-01,1,2,3").starts_with("2: This doesn’t split")
+  expect problem_in("date,temp,wind,rain\n2026-01-01,1,2,3").starts_with("2: Which town is this?")
+}
+
+test "a bad first row under a title isn't taken for a preamble" {
+  expect problem_in("date,temp,wind,rain\n# Oslo\n2026-13-01,1,2,3\n2026-01-02,1,2,3")
+    .starts_with("3: “2026-13-01”")
+}
+
+test "a day can be repeated only with the same readings" {
+  once = heading + "Oslo,2026-01-01,1,2,3\n"
+  expect records_in(once + once) == records_in(once)
+  expect problem_in(once + "Oslo,2026-01-01,1,2,")
+    == "3: Oslo already has different readings for 2026-01-01."
+}
+
+test "the 25th town is refused" {
+  rows = List.filled_by(25, town => "Town {town},2026-01-01,1,2,3\n")
+  expect problem_in(heading + rows.join("")) == "26: There’s room for only 24 towns."
+}
+
+test "no text makes it panic" (pieces: List<(u8, Text)>) {
+  known = [
+    heading,
+    "\n",
+    ",",
+    "#",
+    "Oslo,2026-01-01,",
+    "Bath,9999-12-31,",
+    "Ur,0000-01-01,",
+    "1,2,3\n",
+  ]
+  text = pieces.map(((pick, other)) => "{known.get(pick % 10) else other}").join("")
+  reading = read(heading + text, :metric) catch _ { return }
+  expect (reading.sheet.records(none)?.day_count else 0) <= 366
+}

@@ -1,0 +1,23 @@
+import ./samples { date }
+
+fn sheet_of(dates: [Str]) -> Sheet {
+  var sheet = Sheet()
+  for text in dates { _ = sheet.add("Oslo", date(text), Weather {}) }
+  sheet
+}
+
+test "up to 366 days are one year of travel, even across New Year" {
+  sheet = sheet_of(["2023-07-01", "2024-06-30"])
+  expect sheet.years() == []
+  expect sheet.records(2023)?.day_count == 366
+}
+
+test "longer records are taken a calendar year at a time" {
+  sheet = sheet_of(["2024-07-01", "2023-07-01", "2023-07-03"])
+  expect sheet.years() == [2023, 2024]
+  expect sheet.records(none)?.day_count == 3
+  expect sheet.records(1999)?.first_date == date("2023-07-01")
+  expect sheet.records(2024)?.first_date == date("2024-07-01")
+}
+
+test "an empty sheet has no records" { expect Sheet().records(none) is none }
