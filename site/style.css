@@ -20,7 +20,9 @@ body {
 
 h1, h2 { font-family: var(--font-heading); font-weight: 400; letter-spacing: 0; }
 hgroup p, small { color: var(--soft-ink); }
-button.primary { background: var(--gold); color: var(--night); }
+.segmented { background: var(--night); }
+dialog { background: var(--panel); }
+button.primary, button[aria-pressed="true"] { background: var(--gold); color: var(--night); }
 
 .page { background: none; max-width: 100rem; margin: auto; padding: 1rem 1.5rem 2.5rem; }
 

@@ -1,5 +1,6 @@
 import icons { Icon }
 import ./controls { Controls }
+import ./paste_dialog { PasteButton }
 import ./stage { Stage }
 import ./state
 
@@ -20,9 +21,28 @@ view Masthead() {
       <p>"Shape a day you’d love, and follow it through the year."</p>
     </hgroup>
     <div class="row">
+      if state.pasted_world is not none {
+        <div class="segmented" role="group" aria-label="Where to travel">
+          <button
+            class="small"
+            aria-pressed={not state.shows_pasted}
+            on.click={state.show_pasted(false)}
+          >
+            "Continent"
+          </button>
+          <button
+            class="small"
+            aria-pressed={state.shows_pasted}
+            on.click={state.show_pasted(true)}
+          >
+            "Your towns"
+          </button>
+        </div>
+      }
       <button class="ghost" on.click={state.invent_continent()}>
         <Icon name={icons.dices}/>"New continent"
       </button>
+      <PasteButton/>
     </div>
   </header>
 }

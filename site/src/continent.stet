@@ -5,6 +5,7 @@ import ./atlas { Atlas, Island, Landmark }
 import ./climate { Terrain, days_in_year, invent_year }
 import ./geometry { Point, mix }
 import ./weather { Records, Town }
+import ./world { World }
 
 const town_count = 7
 const first_date = time.Date { year: 2026, month: 1, day: 1 }
@@ -18,9 +19,7 @@ const name_ends: List<Text> = [
   "ara", "essa", "ino", "ova", "eth", "ory", "ande", "ira", "umbe", "ay", "enne", "ica",
 ]
 
-pub data Continent { name: Text, records: Records, atlas: Atlas }
-
-pub fn invent(seed: Int) -> Continent {
+pub fn invent(seed: Int) -> World {
   var rng = random.new(seed)
   land = Island(Point { x: 0.5, y: 0.5 }, 0.39, edit rng)
   names = invent_names(town_count + 1, edit rng)
@@ -36,7 +35,7 @@ pub fn invent(seed: Int) -> Continent {
     sites.push(Landmark { at: find_site(land, terrain, southness, side), terrain })
   }
 
-  Continent {
+  World {
     name: names[town_count],
     records: Records { first_date, day_count: days_in_year, towns },
     atlas: Atlas {

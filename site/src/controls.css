@@ -12,9 +12,7 @@ section { display: grid; gap: 0.9rem; }
 h2 { font-size: 1.25rem; }
 
 .moods { display: flex; flex-wrap: wrap; gap: 0.35rem; }
-.moods button { border: 1px solid var(--line); border-radius: 1rem; background: none; }
-.segmented { background: var(--night); }
-button[aria-pressed="true"], .moods button[aria-pressed="true"] { background: var(--gold); color: var(--night); }
+.moods button { border: 1px solid var(--line); border-radius: 1rem; }
 
 .control { display: grid; gap: 0.15rem; --primary: var(--gold); }
 .control :global(input) { width: 100%; accent-color: var(--primary); }

@@ -53,7 +53,7 @@ view Moods() {
 view RangeControl(measure: Measure) {
   live dial = Dial(state.wishes.system, measure)
   live span: Span = state.wishes.spans.of(measure)
-  live counts = @dial.histogram(state.world.records, measure)
+  live counts = @dial.histogram(state.shown_world.records, measure)
   var thumbs = Range { low: @span.low, high: @span.high }
 
   // The slider needs a var of its own, which has to follow a mood or another tab's change.

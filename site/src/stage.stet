@@ -21,8 +21,8 @@ view Ribbons() {
   var width = 0.0
   live layout = Layout {
     width: @width,
-    day_count: state.world.records.day_count,
-    town_count: state.world.records.towns.size,
+    day_count: state.shown_world.records.day_count,
+    town_count: state.shown_world.records.towns.size,
   }
 
   task paint {

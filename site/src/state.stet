@@ -6,13 +6,26 @@ import ./journey { Journey }
 import ./units { System }
 import ./weather { Measure }
 import ./wishes { Mood, MoveCount, StayLength, Wishes }
+import ./world { Pasted, World }
 
 live saved_wishes = storage.slot("wishes", Wishes())
 live saved_seed = storage.slot("seed", u32(1))
+live saved_pasted = storage.slot("pasted", Pasted {})
+live wants_pasted = storage.slot("wants_pasted", false)
 
 pub live wishes: Wishes = @saved_wishes.value
-pub live world = continent.invent(@saved_seed.value)
-pub live journey = Journey(@world.records, @wishes.ideal(), @wishes.limits())
+pub live pasted: Pasted = @saved_pasted.value
+pub live invented_world = continent.invent(@saved_seed.value)
+pub live pasted_world = @pasted.world()
+pub live shows_pasted = @wants_pasted.value and @pasted_world is not none
+
+pub live shown_world: World = if @shows_pasted and @pasted_world is some(own) {
+  own
+} else {
+  @invented_world
+}
+
+pub live journey = Journey(@shown_world.records, @wishes.ideal(), @wishes.limits())
 
 pub fn set_span(measure: Measure, span: Span) {
   @saved_wishes.change(it => it.spans.of(measure) = span)
@@ -26,4 +39,14 @@ pub fn set_most_moves(moves: MoveCount) { @saved_wishes.change(it => it.most_mov
 
 pub fn set_shortest_stay(days: StayLength) { @saved_wishes.change(it => it.shortest_stay = days) }
 
-pub fn invent_continent() { @saved_seed.set(@saved_seed.value +% 1) }
+pub fn show_pasted(is_shown: Bool) { @wants_pasted.set(is_shown) }
+
+pub fn invent_continent() {
+  @saved_seed.set(@saved_seed.value +% 1)
+  show_pasted(false)
+}
+
+pub fn use_pasted(weather: Pasted) {
+  @saved_pasted.set(weather)
+  show_pasted(true)
+}

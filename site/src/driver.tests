@@ -1,0 +1,47 @@
+// Steps that the page tests share.
+import test_tabs { BrowserTab, css, open_blank_tab }
+
+// With two moves and stays of two days, the best route is Ash for 3 days, Cove for 4 and Birch for
+// 3, which has 9 perfect days. Birch's missing readings would win if they counted.
+pub const three_towns: List<(Text, Text)> = [
+  ("Ash", "###...#..."),
+  ("Birch", "???????###"),
+  ("Cove", "#..#.##.#."),
+]
+
+// A `#` suits a picnic, a `?` would but has no reading for rain, and a `.` is cold and windy.
+pub fn table_of(towns: [(Text, Text)]) -> Text {
+  var text = "town,date,warmth,wind,rain\n"
+  for (name, marks) in towns {
+    for day, mark in marks.bytes {
+      readings = match mark {
+        '#' => "22,10,0"
+        '?' => "22,10,"
+        else => "5,30,0"
+      }
+
+      text += "{name},2026-01-{Int(day + 1).zero_pad(2)},{readings}\n"
+    }
+  }
+
+  text
+}
+
+pub fn paste(tab: BrowserTab, text: Str) {
+  tab.click("Paste your weather")
+  tab.type("Daily weather", "")
+  tab.paste("Daily weather", text)
+}
+
+pub fn open_three_towns(is_animated: Bool = false) -> BrowserTab {
+  tab = open_blank_tab()
+  tab.set_reduced_motion(not is_animated)
+  tab.visit("/")
+  tab.type("Most moves", "2")
+  tab.type("Shortest stay", "2")
+  paste(tab, table_of(three_towns))
+  tab.click("Chase this weather")
+  tab
+}
+
+pub fn headline(tab: BrowserTab) -> Text { tab.texts(css(".stage h2")).join("") }

@@ -1,0 +1,16 @@
+.paste { width: 44rem; max-width: calc(100vw - 1.5rem); }
+h2 { font-size: 1.5rem; }
+code { white-space: nowrap; }
+
+.files { display: grid; grid-template-columns: minmax(0, 1fr); gap: 0.5rem; }
+
+textarea {
+  field-sizing: fixed;
+  width: 100%;
+  height: 13rem;
+  background: var(--night);
+  font-family: ui-monospace, monospace;
+  white-space: pre;
+}
+
+.verdict { display: grid; align-content: start; min-height: 2.8rem; overflow-wrap: anywhere; }

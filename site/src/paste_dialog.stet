@@ -1,0 +1,130 @@
+// The dialog in which she pastes her own towns' weather.
+import icons { Icon }
+import uploads
+import widgets/dialog
+import ./state
+import ./world { Pasted, Preview }
+
+const example = """
+  town, date, warmth (°C), wind (km/h), rain (mm)
+  Lisbon, 2026-04-01, 19.5, 14, 0
+  Lisbon, 2026-04-02, 17, 26, 3.2
+  Kyoto, 2026-04-01, 15.1, 9,
+  Kyoto, 2026-04-02, 20.4, 7, 0
+  """
+
+pub view PasteButton() {
+  var is_open = false
+
+  // What she has typed outlasts the dialog, so that a stray click or Escape doesn't lose it.
+  var draft = Pasted {}
+  var drafted_from = Pasted {}
+
+  fn open() {
+    if @draft == @drafted_from { (@draft, @drafted_from) = (state.pasted, state.pasted) }
+    @is_open = true
+  }
+
+  fn accept() {
+    state.use_pasted(@draft)
+    (@drafted_from, @is_open) = (@draft, false)
+  }
+
+  <button class="primary" on.click={open()}>
+    <Icon name={icons.clipboard_paste}/>"Paste your weather"
+  </button>
+  if @is_open {
+    <dialog.Dialog class="paste" aria-label="Your own weather" on.close={@is_open = false}>
+      <PasteForm draft={edit @draft} on.accept={accept()} on.close={@is_open = false}/>
+    </dialog.Dialog>
+  }
+}
+
+view PasteForm(edit draft: Pasted, on.accept, on.close) {
+  live preview = @draft.preview()
+
+  <form on.submit={on.accept()}>
+    <h2>"Your own weather"</h2>
+    <p class="muted">
+      "Paste CSV or spreadsheet cells, with a row for each town and day. Name the columns in the first row, in any order. "
+      "For a table with no town column, put a line such as " <code>"# Lisbon"</code> " above it."
+    </p>
+    <TableField text={edit @draft.text}/>
+    <div class="row">
+      <label>
+        "If a column names no unit"
+        <select value={edit @draft.system}>
+          <option value="metric">"°C, km/h, mm"</option>
+          <option value="imperial">"°F, mph, inches"</option>
+        </select>
+      </label>
+      if @preview is :ready(summary) and summary.year is some(chosen) {
+        <label>
+          "Year to travel"
+          <select value={chosen} on.change={@draft.year = value}>
+            for year in summary.years { <option value="{year}">"{year}"</option> }
+          </select>
+        </label>
+      }
+    </div>
+    <Verdict preview={@preview}/>
+    <footer>
+      <button type="button" class="ghost" on.click={on.close()}>"Close"</button>
+      if @preview is :blank and state.pasted_world is not none {
+        <button class="danger">"Forget my towns"</button>
+      } else {
+        <button class="primary" disabled={@preview is not :ready(_)}>"Chase this weather"</button>
+      }
+    </footer>
+  </form>
+}
+
+view TableField(edit text: Text) {
+  var complaint = ""
+
+  // A file's name is the title of its table, so each town can come in a file of its own.
+  action add_files(files: List<File>) {
+    queue if running
+
+    @complaint = ""
+    for file in files {
+      name = Files.name(file)
+      if await Files.read_text(file) is some(contents) {
+        if not @text.is_blank() { @text += "\n" }
+        @text += "# {name.cut_last('.').0}\n{contents}"
+      } else {
+        @complaint += "{name} isn’t UTF-8 text. "
+      }
+    }
+  }
+
+  <uploads.DropZone class="files" on.files={add_files(value)}>
+    <textarea
+      aria-label="Daily weather"
+      placeholder={example}
+      spellcheck="false"
+      autofocus
+      value={edit @text}
+    ></textarea>
+    <div class="row">
+      <uploads.FileButton class="small" accept=".csv,.tsv,.txt" on.files={add_files(value)}>
+        "Add files"
+      </uploads.FileButton>
+      <small>"or drop them here, each named after its town. Nothing leaves this browser."</small>
+    </div>
+    if not @complaint.is_empty() { <p class="danger" role="alert">{@complaint}</p> }
+  </uploads.DropZone>
+}
+
+view Verdict(preview: Preview) {
+  <div class="verdict" role="status">
+    match preview {
+      :blank => <p class="muted">"Leave a cell blank if its reading is missing."</p>
+      :problem(message) => <p class="danger">{message}</p>
+      :ready(summary) => {
+        <p class="success">{summary.text}</p>
+        for note in summary.notes { <small>{note}</small> }
+      }
+    }
+  </div>
+}

@@ -1,0 +1,83 @@
+import test_tabs { css, open_tab, role }
+import ./driver { headline, open_three_towns, paste, table_of, three_towns }
+
+with test_tabs
+
+test "pasted towns get their best route, and are kept after a reload" {
+  tab = open_three_towns()
+  tab.reload()
+  expect headline(tab) == "9 perfect days out of 10"
+  expect tab.is_visible(
+    "With 2 moves, that’s 4 more than staying put in Cove, the best single town."
+  )
+  tab.click("Paste your weather")
+  expect tab.value("Daily weather") == table_of(three_towns)
+  expect tab.texts(css(".verdict p")) == [
+    "3 towns, from 2026-01-01 to 2026-01-10. In all, 7 days lack a reading and can’t be perfect.",
+  ]
+}
+
+test "she can visit a continent and come back to her towns, or forget them" {
+  tab = open_three_towns()
+  tab.click("New continent")
+  expect headline(tab).ends_with("out of 365")
+  tab.click("Your towns")
+  expect headline(tab) == "9 perfect days out of 10"
+  tab.click("Paste your weather")
+  tab.type("Daily weather", "")
+  tab.click("Forget my towns")
+  expect headline(tab).ends_with("out of 365") and not tab.is_visible("Your towns")
+}
+
+test "a mistake can't be used, and closing the dialog keeps both the draft and the old towns" {
+  tab = open_three_towns()
+  text = "town,date,warmth,wind,rain\nOslo,2026-01-01,mild,2,3"
+  paste(tab, text)
+  expect tab.is_visible("Line 2: “mild” should be a number for warmth, or left blank.")
+  expect tab.is_disabled("Chase this weather")
+  tab.press("escape")
+  expect headline(tab) == "9 perfect days out of 10"
+  tab.click("Paste your weather")
+  expect tab.value("Daily weather") == text
+}
+
+test "each dropped file is a town" {
+  tab = open_tab("/")
+  tab.add_file("Oslo.csv", "text/csv", "date,temp,wind,rain\n2026-01-01,20,5,0".bytes)
+  tab.add_file("St. Ives.tsv", "text/csv", "date\ttemp\twind\train\n2026-01-02\t9\t5\t0".bytes)
+  tab.add_file("photo.png", "image/png", [0xff, 0xfe])
+  tab.click("Paste your weather")
+  tab.drop_files("Daily weather", ["Oslo.csv", "photo.png", "St. Ives.tsv"])
+  expect tab.texts(role(:alert)) == ["photo.png isn’t UTF-8 text."]
+  tab.click("Chase this weather")
+  expect tab.name_of(css("#ribbons")).ends_with("Oslo has 1. St. Ives has 0.")
+}
+
+test "records that are shorter than the shortest stay have no route until she shortens it" {
+  tab = open_three_towns()
+  tab.type("Shortest stay", "11")
+  expect headline(tab) == "No route fits"
+  tab.type("Shortest stay", "10")
+  expect headline(tab) == "5 perfect days out of 10"
+}
+
+test "she chooses the year, and the units of unlabeled columns" {
+  tab = open_tab("/")
+  tab.type("Shortest stay", "1")
+  paste(tab, "town,date,warmth,wind,rain\nAustin,2020-05-01,72,5,0\nAustin,2024-05-01,40,5,0")
+  expect tab.value("Year to travel") == "2024"
+  tab.type("Year to travel", "2020")
+  tab.type("If a column names no unit", "°F, mph, inches")
+  tab.click("Chase this weather")
+  expect headline(tab) == "1 perfect day out of 1"
+}
+
+test "her towns can be used even if the browser has no room to keep them" {
+  tab = open_tab("/")
+  tab.set_storage_full(true)
+  tab.type("Most moves", "2")
+  tab.type("Shortest stay", "2")
+  paste(tab, table_of(three_towns))
+  tab.click("Chase this weather")
+  expect headline(tab) == "9 perfect days out of 10"
+}
