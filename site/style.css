@@ -1,6 +1,6 @@
 @import "stet/look";
 
-@palette { color: #5b63c7 }
+@palette { color: #f4c86a; gray: cool }
 
 :root {
   --radius: 12px;
@@ -11,6 +11,7 @@
   --ink: #f3efe6;
   --soft-ink: #a9afd3;
   --gold: #f4c86a;
+  background: var(--night);
 }
 
 body {
@@ -18,11 +19,13 @@ body {
   background: radial-gradient(70rem 34rem at 78% -8rem, #3a2a58, transparent) no-repeat var(--night);
 }
 
-h1, h2 { font-family: var(--font-heading); font-weight: 400; letter-spacing: 0; }
+h1, h2 { align-self: center; font-family: var(--font-heading); font-weight: 400; letter-spacing: 0; }
 hgroup p, small { color: var(--soft-ink); }
+button.small { background: none; }
+button.small:hover, button.ghost:hover { background: var(--line); }
 .segmented { background: var(--night); }
 dialog { background: var(--panel); }
-button.primary, button[aria-pressed="true"] { background: var(--gold); color: var(--night); }
+button.primary, button.small[aria-pressed="true"] { background: var(--gold); color: var(--night); }
 
 .page { background: none; max-width: 100rem; margin: auto; padding: 1rem 1.5rem 2.5rem; }
 

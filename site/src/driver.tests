@@ -45,3 +45,13 @@ pub fn open_three_towns(is_animated: Bool = false) -> BrowserTab {
 }
 
 pub fn headline(tab: BrowserTab) -> Text { tab.texts(css(".stage h2")).join("") }
+
+// Where things are on the main canvas when it shows the three towns. These are worked out apart
+// from layout.stet, so that they check it.
+pub const joined_y = 54.0
+
+pub fn town_y(town: Int) -> F64 { 186.0 + 80.0 * F64(town) }
+
+pub fn day_x(tab: BrowserTab, day: Int) -> F64 {
+  124.0 + (tab.bounding_box(css("#ribbons")).width - 129.0) * (F64(day) + 0.5) / 10.0
+}

@@ -18,9 +18,9 @@ pub fn Lane.toward(self, other: Lane, share: F64) -> Lane {
   }
 }
 
-pub const joined_lane = Lane { middle: 56.0, height: 60.0, phase: 0.0 }
-pub const calendar_y = 116.0
-const towns_top = 128.0
+pub const joined_lane = Lane { middle: 54.0, height: 66.0, phase: 0.0 }
+pub const calendar_y = 140.0
+const towns_top = 146.0
 
 pub data Layout { width: F64, day_count: Size, town_count: Size }
 

@@ -5,8 +5,11 @@ import ./geometry { Point }
 
 pub type Pen = CanvasRenderingContext2D
 
-pub const name_font = `italic 15px "Iowan Old Style", Palatino, Georgia, "Liberation Serif", serif`
 pub const small_font = "11px system-ui, sans-serif"
+
+pub fn name_font(size: Int) -> Text {
+  "italic {size}px 'Iowan Old Style', Palatino, Georgia, 'Liberation Serif', serif"
+}
 
 // Wipes a canvas, and returns a pen that measures in CSS pixels but draws as sharply as the screen
 // can.

@@ -33,6 +33,12 @@ pub fn Ribbon.add_outline(self, pen: Pen, from: Int, to: Int) {
   for x in reverse xs { pen.line_to(x, @lane.y(x, 1.0)) }
 }
 
+pub fn Ribbon.paint_hem(self, pen: Pen) {
+  pen.begin_path()
+  @add_outline(pen, @piece.from, @piece.to)
+  stroke_with(pen, colors.gold, 1.5)
+}
+
 // A day with a missing reading is a hole in the cloth.
 fn Ribbon.paint_cloth(self, pen: Pen) {
   pen.begin_path()
@@ -95,10 +101,10 @@ fn Ribbon.paint_light(self, pen: Pen) {
 fn Ribbon.paint_flower(self, pen: Pen, day: Int) {
   // Steps of an irrational size scatter the flowers evenly, and the same way each time.
   turn = F64(day + 31 * @piece.town)
-  (depth, bulk) = ((turn * 0.618034).floor_mod(1.0), (turn * 0.414214).floor_mod(1.0))
+  (depth, bulk) = ((turn * 0.618034).floor_mod(1.0), (turn * 0.754878).floor_mod(1.0))
   x = @layout.noon_x(day)
-  at = Point { x, y: @lane.y(x, 0.14 + 0.72 * depth) }
-  largest = @lane.height * (0.07 + 0.025 * @layout.day_width()).clamp(0.0, 0.2)
+  at = Point { x, y: @lane.y(x, 0.12 + 0.76 * depth) }
+  largest = min(0.55 * (@lane.height * @layout.day_width()).sqrt(), 0.2 * @lane.height)
   radius = largest * (0.4 + 0.6 * bulk * bulk) * @blooms[day]
 
   pen.begin_path()

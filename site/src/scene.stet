@@ -3,25 +3,87 @@ import browser
 import ./calendar { month_of, short_date }
 import ./colors
 import ./journey { Journey }
-import ./layout { Lane, Layout, calendar_y }
-import ./pen { Pen, fitted, name_font, small_font }
+import ./layout { Lane, Layout, calendar_y, joined_lane }
+import ./pen { Pen, fill_with, fitted, name_font, small_font, stroke_with }
 import ./ribbon { Ribbon }
 import ./route { Stay }
+import ./thread
 
-pub data Scene { journey: read Journey, layout: Layout }
+pub data Scene { journey: read Journey, layout: Layout, blooms: [List<F64>] }
 
 pub fn Scene.paint(self, pen: Pen) {
   @paint_calendar(pen)
-  for town in 0..@layout.town_count {
-    @paint_label(pen, town)
-    @paint_piece(pen, Stay { town, from: 0, to: @layout.day_count }, @layout.lane(town))
+  for town in 0..@layout.town_count { @paint_town(pen, town) }
+  thread.paint(pen, @journey.stays(), @layout, 1.0)
+  if @journey.plan is some(plan) {
+    @paint_label(pen, joined_lane, "Your year", colors.gold, plan.score)
+  }
+
+  for stay in @journey.stays() { @paint_chosen(pen, stay) }
+}
+
+fn Scene.ribbon(self, piece: Stay, lane: Lane) -> Ribbon {
+  Ribbon {
+    layout: @layout,
+    lane,
+    piece,
+    days: @journey.records.towns[piece.town].days,
+    blooms: @blooms[piece.town],
   }
 }
 
-fn Scene.paint_piece(self, pen: Pen, piece: Stay, lane: Lane) {
-  days = @journey.records.towns[piece.town].days
-  blooms = @journey.matches.rows[piece.town].map(is_perfect => F64(Int(is_perfect)))
-  Ribbon { layout: @layout, lane, piece, days, blooms }.paint(pen)
+// The days that she spends elsewhere are in shade.
+fn Scene.paint_town(self, pen: Pen, town: Size) {
+  lane = @layout.lane(town)
+  @paint_label(
+    pen,
+    lane,
+    @journey.town_name(town),
+    colors.of_town(town, lightness: 78),
+    @journey.town_score(town),
+  )
+  whole = @ribbon(Stay { town, from: 0, to: @layout.day_count }, lane)
+  whole.paint(pen)
+
+  pen.begin_path()
+  var left_on = 0
+  for stay in @journey.stays().filter(stay => stay.town == town) {
+    whole.add_outline(pen, left_on, stay.from)
+    left_on = stay.to
+  }
+
+  whole.add_outline(pen, left_on, @layout.day_count)
+  shade(pen, 0.36)
+}
+
+// Darkens only what's already painted inside the pen's path, so that holes stay holes.
+fn shade(pen: Pen, depth: F64) {
+  pen.save()
+  pen.global_composite_operation = :source_atop
+  pen.global_alpha = depth
+  fill_with(pen, colors.night)
+  pen.restore()
+}
+
+fn Scene.paint_chosen(self, pen: Pen, stay: Stay) {
+  piece = @ribbon(stay, joined_lane)
+  piece.paint(pen)
+  piece.paint_hem(pen)
+  @paint_caption(pen, stay)
+}
+
+fn Scene.paint_caption(self, pen: Pen, stay: Stay) {
+  (left, right) = (@layout.x(stay.from), @layout.x(stay.to))
+  (name, room) = (@journey.town_name(stay.town), right - left - 6.0)
+  pen.font = name_font(if @layout.is_narrow() { 11 } else { 13 })
+  pen.fill_style = colors.of_town(stay.town, lightness: 78)
+  pen.text_align = :center
+  pen.fill_text(
+    fitted(pen, name, room),
+    (left + right) / 2.0,
+    joined_lane.middle + joined_lane.height / 2.0 + 19.0,
+  )
+  pen.text_align = :left
 }
 
 // Long records are marked by months and short ones by days, wherever a label has room.
@@ -41,15 +103,14 @@ fn Scene.paint_calendar(self, pen: Pen) {
   }
 }
 
-fn Scene.paint_label(self, pen: Pen, town: Size) {
-  lane = @layout.lane(town)
-  score = @journey.town_score(town).with_noun("perfect day", "perfect days")
+fn Scene.paint_label(self, pen: Pen, lane: Lane, title: Str, color: Str, perfect_days: Int) {
+  score = perfect_days.with_noun("perfect day", "perfect days")
   room = if @layout.is_narrow() { @layout.width / 2.0 } else { @layout.left() - 10.0 }
   y = if @layout.is_narrow() { lane.middle - lane.height / 2.0 - 6.0 } else { lane.middle - 2.0 }
 
-  pen.font = name_font
-  pen.fill_style = colors.of_town(town, lightness: 78)
-  name = fitted(pen, @journey.town_name(town), room)
+  pen.font = name_font(15)
+  pen.fill_style = color
+  name = fitted(pen, title, room)
   name_width = pen.measure_text(name).width
   pen.fill_text(name, 2, y)
 

@@ -32,7 +32,8 @@ view Ribbons() {
     await next_draw()
     canvas = document.element("canvas#ribbons")
     pen = fresh_pen(canvas, @width, @layout.height()) else return
-    Scene { journey: state.journey, layout: @layout }.paint(pen)
+    blooms = state.journey.matches.rows.map(row => row.map(is_perfect => F64(Int(is_perfect))))
+    Scene { journey: state.journey, layout: @layout, blooms }.paint(pen)
   }
 
   <canvas

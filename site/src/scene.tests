@@ -1,0 +1,63 @@
+import test_tabs { BrowserTab, TestColor, css }
+import ./driver { day_x, joined_y, open_three_towns, town_y }
+
+with test_tabs
+
+// Ash is blue, Birch is pink and Cove is green. A `.` is unlit cloth, and a `?` is a hole.
+fn mark_for(color: TestColor) -> Text {
+  brightest = max(color.r, max(color.g, color.b))
+  if color.a < 128 { return "?" }
+  if brightest < 100 { return "." }
+  if brightest == color.b { "A" } else if brightest == color.r { "B" } else { "C" }
+}
+
+// This looks to one side of each day's flower, and above the thread.
+fn ribbon_at(tab: BrowserTab, y: F64) -> Text {
+  List
+    .filled_by(10, day => mark_for(tab.color_at(css("#ribbons"), day_x(tab, day) - 20.0, y - 20.0)))
+    .join("")
+}
+
+// The initials of the towns that the thread passes through, for each day.
+fn threaded_towns(tab: BrowserTab) -> Text {
+  var initials = ""
+  for day in 0..10 {
+    for town, initial in ["A", "B", "C"] {
+      pixels = List.filled_by(
+        7,
+        row => tab.color_at(css("#ribbons"), day_x(tab, day) - 20.0, town_y(town) + F64(row) - 3.0),
+      )
+      if pixels.any(color => color.r > 230 and color.g > 185 and color.b < 125) {
+        initials += initial
+      }
+    }
+  }
+
+  initials
+}
+
+test "each town's ribbon lights its perfect days, and has holes for its missing ones" {
+  tab = open_three_towns()
+  expect ribbon_at(tab, town_y(0)) == "AAA...A..."
+  expect ribbon_at(tab, town_y(1)) == "???????BBB"
+  expect ribbon_at(tab, town_y(2)) == "C..C.CC.C."
+}
+
+test "the thread and the joined ribbon follow the route as the limits change" {
+  tab = open_three_towns()
+  expect threaded_towns(tab) == "AAACCCCBBB"
+  expect ribbon_at(tab, joined_y) == "AAAC.CCBBB"
+  tab.type("Most moves", "0")
+  expect threaded_towns(tab) == "CCCCCCCCCC"
+  expect ribbon_at(tab, joined_y) == "C..C.CC.C."
+}
+
+test "missing days stay dark when any weather would do" {
+  tab = open_three_towns()
+  for (slider, notch) in [("Least warmth", "-10"), ("Most wind", "50"), ("Most rain", "20")] {
+    tab.type(slider, notch)
+  }
+
+  expect ribbon_at(tab, town_y(0)) == "AAAAAAAAAA"
+  expect ribbon_at(tab, town_y(1)) == "???????BBB"
+}
