@@ -10,6 +10,9 @@ pub fn Lane.y(self, x: F64, depth: F64) -> F64 {
   @middle + (depth - 0.5) * @height + 2.5 * (x / 70.0 + @phase).sin()
 }
 
+// This takes in the petals that hang over the edges.
+pub fn Lane.padded(self) -> Lane { Lane { ..self, height: @height + 4.0 } }
+
 pub fn Lane.toward(self, other: Lane, share: F64) -> Lane {
   Lane {
     middle: mix(@middle, other.middle, share),

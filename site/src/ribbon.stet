@@ -24,18 +24,32 @@ pub fn Ribbon.paint(self, pen: Pen) {
 }
 
 // Adds the outline of some days to the pen's path.
-pub fn Ribbon.add_outline(self, pen: Pen, from: Int, to: Int) {
-  (left, right) = (@layout.x(from), @layout.x(to))
+pub fn add_outline(pen: Pen, layout: Layout, lane: Lane, from: Int, to: Int) {
+  (left, right) = (layout.x(from), layout.x(to))
   steps = ((right - left) / 10.0).ceil().to_int_clamped(1, 1000)
   xs = List.filled_by(steps + 1, step => left + (right - left) * F64(step) / F64(steps))
-  pen.move_to(left, @lane.y(left, 1.0))
-  for x in xs { pen.line_to(x, @lane.y(x, 0.0)) }
-  for x in reverse xs { pen.line_to(x, @lane.y(x, 1.0)) }
+  pen.move_to(left, lane.y(left, 1.0))
+  for x in xs { pen.line_to(x, lane.y(x, 0.0)) }
+  for x in reverse xs { pen.line_to(x, lane.y(x, 1.0)) }
+}
+
+// Tilts the pen and casts a shadow, for a piece that's in the air. `height` is from 0 to 1.
+pub fn Ribbon.raise(self, pen: Pen, height: F64) {
+  (left, right) = (@layout.x(@piece.from), @layout.x(@piece.to))
+  middle = (left + right) / 2.0
+  pen.translate(middle, @lane.middle)
+  pen.rotate(-height * min(0.14, 18.0 / (right - left)))
+  pen.translate(-middle, -@lane.middle)
+
+  pen.begin_path()
+  below = Lane { ..@lane, middle: @lane.middle + 14.0 * height }
+  for lane in [below, @lane] { add_outline(pen, @layout, lane, @piece.from, @piece.to) }
+  fill_with(pen, "#05061499")
 }
 
 pub fn Ribbon.paint_hem(self, pen: Pen) {
   pen.begin_path()
-  @add_outline(pen, @piece.from, @piece.to)
+  add_outline(pen, @layout, @lane, @piece.from, @piece.to)
   stroke_with(pen, colors.gold, 1.5)
 }
 
@@ -43,7 +57,7 @@ pub fn Ribbon.paint_hem(self, pen: Pen) {
 fn Ribbon.paint_cloth(self, pen: Pen) {
   pen.begin_path()
   for (from, to) in runs(@piece, day => @days[day].is_complete()) {
-    if @days[from].is_complete() { @add_outline(pen, from, to) }
+    if @days[from].is_complete() { add_outline(pen, @layout, @lane, from, to) }
   }
 
   fill_with(pen, colors.cloth)
@@ -91,7 +105,7 @@ fn Ribbon.paint_light(self, pen: Pen) {
     if @blooms[from] == 0.0 { continue }
     pen.global_alpha = alpha * @blooms[from]
     pen.begin_path()
-    @add_outline(pen, from, to)
+    add_outline(pen, @layout, @lane, from, to)
     pen.fill()
   }
 

@@ -1,59 +1,57 @@
-// Paints the main canvas.
+// Paints one moment of the show on the main canvas.
 import browser
-import ./calendar { month_of, short_date }
+import math { pi }
 import ./colors
-import ./journey { Journey }
-import ./layout { Lane, Layout, calendar_y, joined_lane }
-import ./pen { Pen, fill_with, fitted, name_font, small_font, stroke_with }
+import ./geometry { ease }
+import ./labels
+import ./layout { Lane, Layout, joined_lane }
+import ./pen { Pen, fill_with, stroke_with }
 import ./ribbon { Ribbon }
 import ./route { Stay }
+import ./show { Show }
 import ./thread
 
-pub data Scene { journey: read Journey, layout: Layout, blooms: [List<F64>] }
+pub data Scene { show: read Show, layout: Layout }
 
 pub fn Scene.paint(self, pen: Pen) {
-  @paint_calendar(pen)
+  stays = @show.journey.stays()
+  labels.paint_calendar(pen, @layout, @show.journey.records)
   for town in 0..@layout.town_count { @paint_town(pen, town) }
-  thread.paint(pen, @journey.stays(), @layout, 1.0)
-  if @journey.plan is some(plan) {
-    @paint_label(pen, joined_lane, "Your year", colors.gold, plan.score)
-  }
-
-  for stay in @journey.stays() { @paint_chosen(pen, stay) }
+  for i, stay in stays { @paint_gap(pen, stay, @show.flown(i)) }
+  thread.paint(pen, stays, @layout, @show.sewn())
+  @paint_landing_place(pen)
+  for i, stay in stays { @paint_piece(pen, stay, @show.flown(i)) }
 }
 
 fn Scene.ribbon(self, piece: Stay, lane: Lane) -> Ribbon {
-  Ribbon {
-    layout: @layout,
-    lane,
-    piece,
-    days: @journey.records.towns[piece.town].days,
-    blooms: @blooms[piece.town],
-  }
+  days = @show.journey.records.towns[piece.town].days
+  Ribbon { layout: @layout, lane, piece, days, blooms: @show.blooms[piece.town] }
 }
 
-// The days that she spends elsewhere are in shade.
 fn Scene.paint_town(self, pen: Pen, town: Size) {
+  journey = @show.journey
   lane = @layout.lane(town)
-  @paint_label(
-    pen,
-    lane,
-    @journey.town_name(town),
-    colors.of_town(town, lightness: 78),
-    @journey.town_score(town),
-  )
-  whole = @ribbon(Stay { town, from: 0, to: @layout.day_count }, lane)
-  whole.paint(pen)
+  color = colors.of_town(town, lightness: 78)
+  labels.paint_title(pen, @layout, lane, journey.town_name(town), color, journey.town_score(town))
+  @ribbon(Stay { town, from: 0, to: @layout.day_count }, lane).paint(pen)
 
+  // The days that she spends elsewhere fall into shade as the thread is sewn.
   pen.begin_path()
   var left_on = 0
-  for stay in @journey.stays().filter(stay => stay.town == town) {
-    whole.add_outline(pen, left_on, stay.from)
+  for stay in journey.stays().filter(stay => stay.town == town) {
+    ribbon.add_outline(pen, @layout, lane.padded(), left_on, stay.from)
     left_on = stay.to
   }
 
-  whole.add_outline(pen, left_on, @layout.day_count)
-  shade(pen, 0.36)
+  ribbon.add_outline(pen, @layout, lane.padded(), left_on, @layout.day_count)
+  shade(pen, 0.36 * @show.sewn())
+}
+
+fn Scene.paint_gap(self, pen: Pen, stay: Stay, flown: F64) {
+  if flown == 0.0 { return }
+  pen.begin_path()
+  ribbon.add_outline(pen, @layout, @layout.lane(stay.town).padded(), stay.from, stay.to)
+  shade(pen, 1.0 - @show.mended())
 }
 
 // Darkens only what's already painted inside the pen's path, so that holes stay holes.
@@ -65,60 +63,26 @@ fn shade(pen: Pen, depth: F64) {
   pen.restore()
 }
 
-fn Scene.paint_chosen(self, pen: Pen, stay: Stay) {
-  piece = @ribbon(stay, joined_lane)
+// A line of tacking shows where the joined ribbon will be.
+fn Scene.paint_landing_place(self, pen: Pen) {
+  plan = @show.journey.plan else return
+  labels.paint_title(pen, @layout, joined_lane, "Your year", colors.gold, plan.score)
+  pen.begin_path()
+  ribbon.add_outline(pen, @layout, joined_lane, 0, @layout.day_count)
+  pen.set_line_dash([5, 6])
+  stroke_with(pen, "{colors.gold}70", 1.0)
+  pen.set_line_dash(List<F64>())
+}
+
+// A piece on its way from its town's ribbon to the joined one.
+fn Scene.paint_piece(self, pen: Pen, stay: Stay, flown: F64) {
+  if flown == 0.0 { return }
+  piece = @ribbon(stay, @layout.lane(stay.town).toward(joined_lane, flown))
+  pen.save()
+  if flown < 1.0 { piece.raise(pen, (pi * flown).sin()) }
   piece.paint(pen)
   piece.paint_hem(pen)
-  @paint_caption(pen, stay)
-}
-
-fn Scene.paint_caption(self, pen: Pen, stay: Stay) {
-  (left, right) = (@layout.x(stay.from), @layout.x(stay.to))
-  (name, room) = (@journey.town_name(stay.town), right - left - 6.0)
-  pen.font = name_font(if @layout.is_narrow() { 11 } else { 13 })
-  pen.fill_style = colors.of_town(stay.town, lightness: 78)
-  pen.text_align = :center
-  pen.fill_text(
-    fitted(pen, name, room),
-    (left + right) / 2.0,
-    joined_lane.middle + joined_lane.height / 2.0 + 19.0,
-  )
-  pen.text_align = :left
-}
-
-// Long records are marked by months and short ones by days, wherever a label has room.
-fn Scene.paint_calendar(self, pen: Pen) {
-  pen.font = small_font
-  is_by_month = @layout.day_count > 90
-  var free_from = 0.0
-  for day in 0..@layout.day_count {
-    (date, x) = (@journey.records.date(day), @layout.x(day))
-    if x < free_from or (is_by_month and date.day != 1) { continue }
-    label = if is_by_month { month_of(date) } else { short_date(date) }
-    free_from = x + if is_by_month { 25.0 } else { 50.0 }
-    pen.fill_style = "#ffffff14"
-    pen.fill_rect(x, calendar_y - 11.0, 1, @layout.height())
-    pen.fill_style = colors.soft_ink
-    if free_from <= @layout.width { pen.fill_text(label, x + 3.0, calendar_y) }
-  }
-}
-
-fn Scene.paint_label(self, pen: Pen, lane: Lane, title: Str, color: Str, perfect_days: Int) {
-  score = perfect_days.with_noun("perfect day", "perfect days")
-  room = if @layout.is_narrow() { @layout.width / 2.0 } else { @layout.left() - 10.0 }
-  y = if @layout.is_narrow() { lane.middle - lane.height / 2.0 - 6.0 } else { lane.middle - 2.0 }
-
-  pen.font = name_font(15)
-  pen.fill_style = color
-  name = fitted(pen, title, room)
-  name_width = pen.measure_text(name).width
-  pen.fill_text(name, 2, y)
-
-  pen.font = small_font
-  pen.fill_style = colors.soft_ink
-  if @layout.is_narrow() {
-    pen.fill_text(score, name_width + 10.0, y)
-  } else {
-    pen.fill_text(score, 2, y + 15.0)
-  }
+  pen.global_alpha = ease((flown - 0.95) / 0.05)
+  labels.paint_caption(pen, @layout, stay, @show.journey.town_name(stay.town))
+  pen.restore()
 }

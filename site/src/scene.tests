@@ -1,4 +1,4 @@
-import test_tabs { BrowserTab, TestColor, css }
+import test_tabs { BrowserTab, TestColor, css, wait }
 import ./driver { day_x, joined_y, open_three_towns, town_y }
 
 with test_tabs
@@ -20,16 +20,14 @@ fn ribbon_at(tab: BrowserTab, y: F64) -> Text {
 
 // The initials of the towns that the thread passes through, for each day.
 fn threaded_towns(tab: BrowserTab) -> Text {
+  layout = Layout { width: 1000.0, day_count: 10, town_count: 3 }
   var initials = ""
   for day in 0..10 {
+    x = day_x(tab, day) - 20.0
     for town, initial in ["A", "B", "C"] {
-      pixels = List.filled_by(
-        7,
-        row => tab.color_at(css("#ribbons"), day_x(tab, day) - 20.0, town_y(town) + F64(row) - 3.0),
-      )
-      if pixels.any(color => color.r > 230 and color.g > 185 and color.b < 125) {
-        initials += initial
-      }
+      color = tab.color_at(css("#ribbons"), x, layout.lane(town).y(x, 0.5))
+      is_gold = color.r > 230 and color.g > 185 and color.b < 125
+      if is_gold { initials += initial }
     }
   }
 
@@ -60,4 +58,32 @@ test "missing days stay dark when any weather would do" {
 
   expect ribbon_at(tab, town_y(0)) == "AAAAAAAAAA"
   expect ribbon_at(tab, town_y(1)) == "???????BBB"
+}
+
+test "the days bloom, then the thread is sewn, and then the pieces join" {
+  set_time_limit(120s)
+  tab = open_three_towns(is_animated: true)
+  tab.set_frame_rate(10)
+  tab.click("Replay")
+  expect ribbon_at(tab, town_y(1)) == "???????..."
+  wait(3300ms)
+  expect ribbon_at(tab, town_y(1)) == "???????BBB"
+  expect threaded_towns(tab) == "AAACCCCBBB"
+  expect ribbon_at(tab, joined_y) == "??????????"
+  wait(4s)
+  expect ribbon_at(tab, joined_y) == "AAAC.CCBBB"
+}
+
+test "changes that come while the pieces are in the air still end on the right ribbon" {
+  set_time_limit(120s)
+  tab = open_three_towns(is_animated: true)
+  tab.set_frame_rate(10)
+  wait(4s)
+  tab.click("Continent")
+  tab.click("Your towns")
+  wait(4s)
+  tab.type("Most moves", "0")
+  wait(4s)
+  expect ribbon_at(tab, joined_y) == "C..C.CC.C."
+  expect ribbon_at(tab, town_y(0)) == "AAA...A..."
 }

@@ -1,7 +1,9 @@
 // The headline and the main canvas.
 import browser
+import icons { Icon }
 import ./layout { Layout }
 import ./pen { fresh_pen }
+import ./playback
 import ./scene { Scene }
 import ./state
 
@@ -12,6 +14,9 @@ pub view Stage() {
         <h2>{state.journey.headline()}</h2>
         <p>{state.journey.summary()}</p>
       </hgroup>
+      <button class="ghost replay" on.click={playback.replay()}>
+        <Icon name={icons.rotate_ccw}/>"Replay"
+      </button>
     </header>
     <Ribbons/>
   </section>
@@ -21,19 +26,18 @@ view Ribbons() {
   var width = 0.0
   live layout = Layout {
     width: @width,
-    day_count: state.shown_world.records.day_count,
-    town_count: state.shown_world.records.towns.size,
+    day_count: playback.current.journey.records.day_count,
+    town_count: playback.current.journey.records.towns.size,
   }
 
   task paint {
     run while @width > 0.0
-    restart on @layout, state.journey
+    restart on @layout, playback.current
 
     await next_draw()
     canvas = document.element("canvas#ribbons")
     pen = fresh_pen(canvas, @width, @layout.height()) else return
-    blooms = state.journey.matches.rows.map(row => row.map(is_perfect => F64(Int(is_perfect))))
-    Scene { journey: state.journey, layout: @layout, blooms }.paint(pen)
+    Scene { show: playback.current, layout: @layout }.paint(pen)
   }
 
   <canvas
