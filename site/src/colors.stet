@@ -6,6 +6,9 @@ pub const ink = "#f3efe6"
 pub const soft_ink = "#a9afd3"
 pub const gold = "#f4c86a"
 pub const rain = "#6f9be8"
+pub const warmth = "#ffab87"
+pub const petal = "#fff8f0"
+pub const pollen = "#e9a82f"
 
 const town_hues = [200, 338, 150, 22, 268, 48, 178, 305, 92, 228, 2, 122]
 

@@ -24,6 +24,7 @@ pub fn fresh_pen(canvas: HTMLCanvasElement, width: F64, height: F64) -> Pen? {
   pen = try canvas.get_context("2d")
   pen.reset()
   pen.scale(F64(across) / width, F64(down) / height)
+  pen.image_smoothing_quality = :medium
   pen.line_cap = :round
   pen.line_join = :round
   pen

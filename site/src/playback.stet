@@ -13,9 +13,13 @@ task follow_journey {
 task play {
   run while not @current.is_over()
 
-  if Window.matches_media("(prefers-reduced-motion: reduce)") { @current.skip_to_end() }
+  if Window.matches_media("(prefers-reduced-motion: reduce)") {
+    @current.skip_to_end()
+    return
+  }
+
   var last_frame = await Window.next_frame()
-  loop {
+  while not @current.is_over() {
     now = await Window.next_frame()
 
     // A hidden tab gets no frames, so a long gap counts as a short one.

@@ -1,8 +1,8 @@
 // Paints a length of one town's ribbon: the cloth, the weather that's woven into it, and the
 // flowers.
 import browser
-import math { tau }
 import ./colors
+import ./flowers { Flowers }
 import ./geometry { Point }
 import ./layout { Lane, Layout }
 import ./pen { Pen, add_dot, fill_dot, fill_with, stroke_with }
@@ -11,7 +11,14 @@ import ./units { Unit }
 import ./weather { Weather }
 
 // `days` and `blooms` cover all of the records. A bloom goes from 0, which is shut, to 1.
-pub data Ribbon { layout: Layout, lane: Lane, piece: Stay, days: [Weather], blooms: [F64] }
+pub data Ribbon {
+  layout: Layout,
+  lane: Lane,
+  piece: Stay,
+  days: [Weather],
+  blooms: [F64],
+  flowers: read Flowers,
+}
 
 pub fn Ribbon.paint(self, pen: Pen) {
   @paint_cloth(pen)
@@ -87,7 +94,7 @@ fn Ribbon.paint_warmth(self, pen: Pen) {
     if is_joined { pen.line_to(x, y) } else { pen.move_to(x, y) }
   }
 
-  stroke_with(pen, "#ffab8766", 1.0)
+  stroke_with(pen, "{colors.warmth}80", 1.0)
 }
 
 fn Ribbon.paint_light(self, pen: Pen) {
@@ -120,14 +127,7 @@ fn Ribbon.paint_flower(self, pen: Pen, day: Int) {
   at = Point { x, y: @lane.y(x, 0.12 + 0.76 * depth) }
   largest = min(0.55 * (@lane.height * @layout.day_width()).sqrt(), 0.2 * @lane.height)
   radius = largest * (0.4 + 0.6 * bulk * bulk) * @blooms[day]
-
-  pen.begin_path()
-  for petal in 0..5 {
-    add_dot(pen, at.away(turn + tau * F64(petal) / 5.0, radius * 0.6), radius * 0.4)
-  }
-
-  fill_with(pen, colors.of_town(@piece.town, lightness: 94))
-  fill_dot(pen, at, radius * 0.28, "#e9a82f")
+  @flowers.stamp(pen, day, at, radius)
 }
 
 // Splits a piece into runs of days that are alike, since neighbors that are painted apart show a

@@ -2,6 +2,7 @@
 import browser
 import math { pi }
 import ./colors
+import ./flowers { Flowers }
 import ./geometry { ease }
 import ./labels
 import ./layout { Lane, Layout, joined_lane }
@@ -11,7 +12,7 @@ import ./route { Stay }
 import ./show { Show }
 import ./thread
 
-pub data Scene { show: read Show, layout: Layout }
+pub data Scene { show: read Show, layout: Layout, flowers: read Flowers }
 
 pub fn Scene.paint(self, pen: Pen) {
   stays = @show.journey.stays()
@@ -25,7 +26,7 @@ pub fn Scene.paint(self, pen: Pen) {
 
 fn Scene.ribbon(self, piece: Stay, lane: Lane) -> Ribbon {
   days = @show.journey.records.towns[piece.town].days
-  Ribbon { layout: @layout, lane, piece, days, blooms: @show.blooms[piece.town] }
+  Ribbon { layout: @layout, lane, piece, days, blooms: @show.blooms[piece.town], flowers: @flowers }
 }
 
 fn Scene.paint_town(self, pen: Pen, town: Size) {

@@ -1,6 +1,7 @@
 // The headline and the main canvas.
 import browser
 import icons { Icon }
+import ./flowers { Flowers }
 import ./layout { Layout }
 import ./pen { fresh_pen }
 import ./playback
@@ -24,6 +25,7 @@ pub view Stage() {
 
 view Ribbons() {
   var width = 0.0
+  var flowers = Flowers()
   live layout = Layout {
     width: @width,
     day_count: playback.current.journey.records.day_count,
@@ -37,7 +39,7 @@ view Ribbons() {
     await next_draw()
     canvas = document.element("canvas#ribbons")
     pen = fresh_pen(canvas, @width, @layout.height()) else return
-    Scene { show: playback.current, layout: @layout }.paint(pen)
+    Scene { show: playback.current, layout: @layout, flowers: @flowers }.paint(pen)
   }
 
   <canvas
