@@ -11,6 +11,9 @@
   --ink: #f3efe6;
   --soft-ink: #a9afd3;
   --gold: #f4c86a;
+  --warmth: #ffab87;
+  --wind: #8fe0c4;
+  --rain: #8dbcff;
   background: var(--night);
 }
 

@@ -55,3 +55,15 @@ pub fn Layout.lane(self, town: Size) -> Lane {
     phase: 0.6 * F64(town + 1),
   }
 }
+
+// A day on one town's ribbon, or on the joined ribbon if `town` is none.
+pub data Spot { day: Size, town: Size? = none }
+
+pub fn Layout.nearest_spot(self, x: F64, y: F64) -> Spot {
+  day = Size(((x - @left()) / @day_width()).floor().to_int_clamped(0, @day_count - 1))
+  if y < towns_top { return Spot { day } }
+  Spot {
+    day,
+    town: Size(((y - towns_top) / @row_height()).floor().to_int_clamped(0, @town_count - 1)),
+  }
+}

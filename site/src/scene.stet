@@ -5,7 +5,7 @@ import ./colors
 import ./flowers { Flowers }
 import ./geometry { ease }
 import ./labels
-import ./layout { Lane, Layout, joined_lane }
+import ./layout { Lane, Layout, Spot, joined_lane }
 import ./pen { Pen, fill_with, stroke_with }
 import ./ribbon { Ribbon }
 import ./route { Stay }
@@ -86,4 +86,18 @@ fn Scene.paint_piece(self, pen: Pen, stay: Stay, flown: F64) {
   pen.global_alpha = ease((flown - 0.95) / 0.05)
   labels.paint_caption(pen, @layout, stay, @show.journey.town_name(stay.town))
   pen.restore()
+}
+
+// A line through the day on every ribbon, and a frame on the one that she's looking at.
+pub fn Scene.paint_cursor(self, pen: Pen, spot: Spot) {
+  x = @layout.noon_x(spot.day)
+  pen.fill_style = "{colors.ink}70"
+  pen.fill_rect(x - 0.5, joined_lane.y(x, 0.0), 1, @layout.height())
+
+  lane = (spot.town.map(town => @layout.lane(town)) else joined_lane).padded()
+  width = @layout.day_width() + 5.0
+  pen.begin_path()
+  pen.round_rect(x - width / 2.0, lane.y(x, 0.0), width, lane.height, 4)
+  stroke_with(pen, colors.night, 4.0)
+  stroke_with(pen, colors.ink, 2.0)
 }

@@ -1,10 +1,12 @@
 // The headline and the main canvas.
 import browser
 import icons { Icon }
+import ./cursor
 import ./flowers { Flowers }
 import ./layout { Layout }
 import ./pen { fresh_pen }
 import ./playback
+import ./postcard { Postcard }
 import ./scene { Scene }
 import ./state
 
@@ -20,6 +22,8 @@ pub view Stage() {
       </button>
     </header>
     <Ribbons/>
+    <Postcard/>
+    <Legend/>
   </section>
 }
 
@@ -34,12 +38,14 @@ view Ribbons() {
 
   task paint {
     run while @width > 0.0
-    restart on @layout, playback.current
+    restart on @layout, playback.current, cursor.spot
 
     await next_draw()
     canvas = document.element("canvas#ribbons")
     pen = fresh_pen(canvas, @width, @layout.height()) else return
-    Scene { show: playback.current, layout: @layout, flowers: @flowers }.paint(pen)
+    picture = Scene { show: playback.current, layout: @layout, flowers: @flowers }
+    picture.paint(pen)
+    if cursor.spot is some(spot) { picture.paint_cursor(pen, spot) }
   }
 
   <canvas
@@ -47,6 +53,34 @@ view Ribbons() {
     role="img"
     aria-label="A ribbon for each town, with its perfect days in bloom. {state.journey.town_scores()}"
     style.height="{@layout.height()}px"
+    tabindex="0"
+    on.pointerdown={cursor.choose(@layout.nearest_spot(event.x, event.y))}
+    on.pointermove={cursor.hover(@layout.nearest_spot(event.x, event.y))}
+    on.keydown={follow_key(event)}
     on.mount={ResizeObserver(_ => @width = F64(element.client_width)).observe(element)}
   ></canvas>
+}
+
+fn follow_key(event: KeyEvent) {
+  if event.alt or event.ctrl or event.meta { return }
+  stride = if event.shift { 7 } else { 1 }
+  match event.key {
+    "ArrowLeft" => cursor.nudge(days: -stride)
+    "ArrowRight" => cursor.nudge(days: stride)
+    "ArrowUp" => cursor.nudge(rows: -1)
+    "ArrowDown" => cursor.nudge(rows: 1)
+    else => return
+  }
+
+  event.prevent_default()
+}
+
+view Legend() {
+  <ul class="legend" aria-label="How to read a ribbon">
+    <li><Icon name={icons.flower} class="petal"/>"a perfect day"</li>
+    <li><Icon name={icons.spline} class="thread"/>"your route"</li>
+    <li><Icon name={icons.activity} class="warmth"/>"warmth"</li>
+    <li><Icon name={icons.tally_3} class="rain"/>"rain"</li>
+    <li><span class="hole"></span>"a missing reading"</li>
+  </ul>
 }

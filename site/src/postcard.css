@@ -1,0 +1,42 @@
+/* It stays in sight under a long list of ribbons. */
+.postcard {
+  position: sticky;
+  bottom: 0.5rem;
+  display: flex;
+  align-items: center;
+  gap: 0.5rem 1rem;
+  padding: 0.4rem 1rem;
+  border: 1px solid var(--line);
+  border-radius: 1rem;
+  background: var(--panel);
+}
+
+.message {
+  flex: 1;
+  display: grid;
+  grid-template-columns: minmax(0, 1.3fr) repeat(3, minmax(0, 1fr));
+  align-items: center;
+  gap: 0.25rem 0.5rem;
+  min-height: 2.8rem;
+}
+
+p { display: grid; line-height: 1.3; }
+.hint { grid-column: 1 / -1; color: var(--soft-ink); }
+.perfect { color: var(--gold); }
+.spoiler small { color: #ff9d9d; }
+b { font-variant-numeric: tabular-nums; }
+button { min-width: 9rem; border: 1px solid var(--line); }
+
+strong {
+  overflow: hidden;
+  font: italic 1.15rem var(--font-heading);
+  text-overflow: ellipsis;
+  white-space: nowrap;
+}
+
+@media (max-width: 40rem) {
+  .postcard { flex-direction: column; align-items: stretch; padding: 0.5rem 0.75rem; }
+  .message { grid-template-columns: repeat(3, minmax(0, 1fr)); min-height: 4rem; }
+  .place { grid-column: 1 / -1; display: flex; align-items: baseline; gap: 0.6rem; }
+  small { font-size: 0.72rem; white-space: nowrap; }
+}

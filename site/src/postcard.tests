@@ -1,0 +1,63 @@
+import test_tabs { BrowserTab, css, wait }
+import ./driver { day_x, joined_y, open_three_towns, town_y }
+
+with test_tabs
+
+fn lines(tab: BrowserTab) -> List<Text> { tab.texts(css(".postcard p")) }
+
+test "pointing at a day gives its readings, and what spoils it" {
+  tab = open_three_towns()
+  tab.point_at(css("#ribbons"), day_x(tab, 3), town_y(0))
+  expect lines(tab)
+    == ["Ash Jan 4", "5 °C Warmth: too cold", "30 km/h Wind: too strong", "0 mm Rain: just right"]
+  tab.point_at(css("#ribbons"), day_x(tab, 0), town_y(1))
+  tab.click("°F")
+  expect lines(tab)
+    == ["Birch Jan 1", "71.6 °F Warmth: just right", "6.21 mph Wind: just right", "— Rain: missing"]
+}
+
+test "the joined ribbon tells of whichever town the route is in" {
+  tab = open_three_towns()
+  tab.point_at(css("#ribbons"), day_x(tab, 9), joined_y)
+  expect lines(tab)[0] == "Birch Jan 10, a perfect day"
+  tab.type("Most moves", "0")
+  expect lines(tab)[0] == "Cove Jan 10"
+}
+
+test "the arrow keys move from day to day and town to town, and stop at the edges" {
+  tab = open_three_towns()
+  for key in ["left", "up", "right", "down", "down"] { tab.press_in(css("#ribbons"), key) }
+  expect lines(tab)[0] == "Birch Jan 2"
+  for key in ["down", "down", "shift+right", "shift+right"] { tab.press(key) }
+  expect lines(tab)[0] == "Cove Jan 10"
+}
+
+test "a day that the new records don't have is let go" {
+  tab = open_three_towns()
+  tab.click("Continent")
+  tab.point_at(css("#ribbons"), 600.0, 400.0)
+  expect lines(tab).size == 4
+  tab.click("Your towns")
+  expect lines(tab)[0].starts_with("Point at a ribbon")
+}
+
+test "the tour follows the route to its end, unless she stops it or picks a day" {
+  tab = open_three_towns()
+  tab.click("Travel the year")
+  wait(1700ms)
+  tab.point_at(css("#ribbons"), day_x(tab, 0), town_y(0))
+  expect lines(tab)[0] == "Cove Jan 4, a perfect day"
+  wait(5s)
+  expect lines(tab)[0] == "Birch Jan 10, a perfect day"
+
+  tab.click("Travel the year")
+  tab.click("Stop")
+  wait(2s)
+  expect lines(tab)[0] == "Ash Jan 1, a perfect day"
+
+  tab.click("Travel the year")
+  tab.finger_down(css("#ribbons"), day_x(tab, 4), town_y(2))
+  tab.finger_up()
+  wait(2s)
+  expect lines(tab)[0] == "Cove Jan 5"
+}
