@@ -51,6 +51,10 @@ main {
   gap: 1.25rem 1.75rem;
 }
 
+.panel { padding: 1.1rem; border: 1px solid var(--line); border-radius: 1rem; background: var(--panel); }
+.panel h2 { font-size: 1.25rem; }
+.trip { grid-area: trip; display: flex; flex-wrap: wrap; gap: 1.25rem; }
+
 @media (max-width: 56rem) {
   .page { padding-inline: 0.9rem; }
   main { grid-template: "stage" "controls" "trip" / minmax(0, 1fr); }

@@ -1,5 +1,6 @@
 import icons { Icon }
 import ./controls { Controls }
+import ./itinerary { Itinerary }
 import ./paste_dialog { PasteButton }
 import ./stage { Stage }
 import ./state
@@ -10,6 +11,7 @@ view Page() {
     <main>
       <Stage/>
       <Controls/>
+      <div class="trip"><Itinerary/></div>
     </main>
   </div>
 }

@@ -1,15 +1,5 @@
-.controls {
-  grid-area: controls;
-  display: grid;
-  gap: 1.4rem;
-  padding: 1.1rem;
-  border: 1px solid var(--line);
-  border-radius: 1rem;
-  background: var(--panel);
-}
-
+.controls { grid-area: controls; display: grid; gap: 1.4rem; }
 section { display: grid; gap: 0.9rem; }
-h2 { font-size: 1.25rem; }
 
 .moods { display: flex; flex-wrap: wrap; gap: 0.35rem; }
 .moods button { border: 1px solid var(--line); border-radius: 1rem; }

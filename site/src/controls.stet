@@ -7,7 +7,7 @@ import ./weather { Measure }
 import ./wishes { Mood, move_limit, stay_limit }
 
 pub view Controls() {
-  <aside class="controls">
+  <aside class="controls panel">
     <section>
       <header>
         <h2>"Your ideal day"</h2>
