@@ -2,6 +2,7 @@ import icons { Icon }
 import ./controls { Controls }
 import ./itinerary { Itinerary }
 import ./paste_dialog { PasteButton }
+import ./route_map { RouteMap }
 import ./stage { Stage }
 import ./state
 
@@ -11,7 +12,7 @@ view Page() {
     <main>
       <Stage/>
       <Controls/>
-      <div class="trip"><Itinerary/></div>
+      <div class="trip"><RouteMap/><Itinerary/></div>
     </main>
   </div>
 }
