@@ -22,11 +22,13 @@ body {
   background: radial-gradient(70rem 34rem at 78% -8rem, #3a2a58, transparent) no-repeat var(--night);
 }
 
-h1, h2 { align-self: center; font-family: var(--font-heading); font-weight: 400; letter-spacing: 0; }
+h1, h2, p { margin: 0; }
+h1, h2 { font-family: var(--font-heading); font-weight: 400; letter-spacing: 0; }
 hgroup p, small { color: var(--soft-ink); }
-button.small { background: none; }
+button.small { border: 1px solid var(--line); background: none; }
+.segmented button.small { border: 0; }
 button.small:hover, button.ghost:hover { background: var(--line); }
-.segmented { background: var(--night); }
+.segmented, select, code, textarea { background-color: var(--night); }
 dialog { background: var(--panel); }
 button.primary, button.small[aria-pressed="true"] { background: var(--gold); color: var(--night); }
 
@@ -56,6 +58,6 @@ main {
 .trip { grid-area: trip; display: flex; flex-wrap: wrap; gap: 1.25rem; }
 
 @media (max-width: 56rem) {
-  .page { padding-inline: 0.9rem; }
-  main { grid-template: "stage" "controls" "trip" / minmax(0, 1fr); }
+  .page { padding: 1rem 0.9rem 0; }
+  main { display: flex; flex-direction: column; align-items: stretch; }
 }

@@ -1,12 +1,6 @@
-.itinerary {
-  --background: var(--panel);
-  --card: var(--panel);
-  --border: var(--line);
-  --muted: #232850;
-  --muted-foreground: var(--soft-ink);
-  flex: 3 1 26rem;
-  min-width: 0;
-}
+.itinerary { --border: var(--line); --muted-foreground: var(--soft-ink); flex: 3 1 26rem; min-width: 0; }
+.itinerary :global(:is(div, table, thead, tr, th, td)) { min-width: 0; background: none; box-shadow: none; }
+header { margin-bottom: 0.5rem; }
 
 .town { font: italic 1.05rem var(--font-heading); }
 
@@ -23,4 +17,5 @@
 
 @media (max-width: 40rem) {
   .share { display: none; }
+  .itinerary :global(:is(th, td)) { padding-inline: 0.15rem; font-size: 0.8rem; }
 }

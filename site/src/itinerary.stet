@@ -1,12 +1,15 @@
 // The table of stays.
 import icons { Icon }
-import extra/data_table { column }
+import extra/data_table { Query, column }
 import ./calendar { short_date }
 import ./colors
 import ./legs { Leg }
 import ./state
+import ./wishes { move_limit }
 
 pub view Itinerary() {
+  // One page holds the longest route.
+  var query = Query { page_size: move_limit + 1 }
   live rows = legs.of(state.journey)
   live columns = [
     column("town", "Town", cell_class: "wrap"),
@@ -17,8 +20,9 @@ pub view Itinerary() {
     @rows,
     leg => "{leg.first_day}",
     @columns,
+    query: @query,
     default_sort: "first_day",
-    is_paged: false,
+    on.query: @query = value,
   )
 
   fn download() {

@@ -1,5 +1,5 @@
 import test_tabs { css }
-import ./driver { open_three_towns }
+import ./driver { open_three_towns, paste, table_of }
 
 with test_tabs
 
@@ -24,4 +24,18 @@ test "the download has the same stays" {
     "Cove,2026-01-04,2026-01-07,4,3",
     "Birch,2026-01-08,2026-01-10,3,3",
   ]
+}
+
+test "the longest route is listed whole, and fits a phone" {
+  tab = open_three_towns()
+  paste(tab, table_of([
+    ("Odd Harbor upon the Sea", "#.".repeat(15) + "#"),
+    ("Even", ".#".repeat(15)),
+  ]))
+  tab.click("Chase this weather")
+  tab.type("Shortest stay", "1")
+  tab.type("Most moves", "30")
+  expect tab.count(css("tbody .town")) == 31
+  tab.resize(360, 740)
+  expect not tab.overflows_horizontally(css(".itinerary div, .itinerary td"))
 }

@@ -2,8 +2,9 @@
 import browser
 import ./calendar { month_of, short_date }
 import ./colors
+import ./geometry { Point }
 import ./layout { Lane, Layout, calendar_y, joined_lane }
-import ./pen { Pen, fitted, name_font, small_font }
+import ./pen { Pen, fitted, name_font, small_font, write }
 import ./route { Stay }
 import ./weather { Records }
 
@@ -29,19 +30,17 @@ pub fn paint_title(pen: Pen, layout: Layout, lane: Lane, name: Str, color: Str, 
   room = if layout.is_narrow() { layout.width / 2.0 } else { layout.left() - 10.0 }
   y = lane.middle - if layout.is_narrow() { lane.height / 2.0 + 6.0 } else { 2.0 }
   pen.font = name_font(15)
-  pen.fill_style = color
   shown = fitted(pen, name, room)
-  pen.fill_text(shown, 2, y)
+  write(pen, shown, Point { x: 2.0, y }, color)
 
-  (score_x, score_y) = if layout.is_narrow() {
-    (pen.measure_text(shown).width + 10.0, y)
+  score_at = if layout.is_narrow() {
+    Point { x: pen.measure_text(shown).width + 10.0, y }
   } else {
-    (2.0, y + 15.0)
+    Point { x: 2.0, y: y + 15.0 }
   }
 
   pen.font = small_font
-  pen.fill_style = colors.soft_ink
-  pen.fill_text(score.with_noun("perfect day", "perfect days"), score_x, score_y)
+  write(pen, score.with_noun("perfect day", "perfect days"), score_at, colors.soft_ink)
 }
 
 // The town's name under a piece of the joined ribbon.
@@ -51,6 +50,9 @@ pub fn paint_caption(pen: Pen, layout: Layout, stay: Stay, name: Str) {
   pen.font = name_font(if layout.is_narrow() { 11 } else { 13 })
   pen.fill_style = colors.of_town(stay.town, lightness: 78)
   pen.text_align = :center
-  pen.fill_text(fitted(pen, name, right - left - 2.0), (left + right) / 2.0, y)
+
+  // A name that nearly fits is squeezed rather than cut.
+  room = right - left - 4.0
+  pen.fill_text(fitted(pen, name, room * 1.2), (left + right) / 2.0, y, max_width: room)
   pen.text_align = :left
 }

@@ -5,7 +5,7 @@ import ./atlas { Atlas, Island, Landmark }
 import ./colors
 import ./geometry { Point }
 import ./journey { Journey }
-import ./pen { Pen, add_dot, fill_dot, fill_with, fitted, name_font, stroke_with }
+import ./pen { Pen, add_dot, fill_dot, fill_with, fitted, name_font, stroke_with, write }
 
 // `size` is the map's width and height. If `day` is given, the map shows how far she has come by
 // then.
@@ -88,9 +88,5 @@ fn MapPicture.paint_town(self, pen: Pen, town: Size) {
   name = fitted(pen, @journey.town_name(town), @size / 3.0)
   width = pen.measure_text(name).width
   x = max(min(at.x - width / 2.0, @size - width - 2.0), 2.0)
-  pen.stroke_style = "{colors.night}c0"
-  pen.line_width = 3.5
-  pen.stroke_text(name, x, at.y - 15.0)
-  pen.fill_style = colors.of_town(town, lightness: 82)
-  pen.fill_text(name, x, at.y - 15.0)
+  write(pen, name, Point { x, y: at.y - 15.0 }, colors.of_town(town, lightness: 82))
 }

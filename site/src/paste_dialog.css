@@ -8,7 +8,6 @@ textarea {
   field-sizing: fixed;
   width: 100%;
   height: 13rem;
-  background: var(--night);
   font-family: ui-monospace, monospace;
   white-space: pre;
 }

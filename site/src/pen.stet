@@ -1,6 +1,7 @@
 // Strokes that both canvases use.
 import browser
 import math { tau }
+import ./colors
 import ./geometry { Point }
 
 pub type Pen = CanvasRenderingContext2D
@@ -51,6 +52,15 @@ pub fn stroke_with(pen: Pen, color: Str, width: F64) {
   pen.stroke_style = color
   pen.line_width = width
   pen.stroke()
+}
+
+// The dark rim keeps a text readable where a line passes behind it.
+pub fn write(pen: Pen, text: Str, at: Point, color: Str) {
+  pen.stroke_style = "{colors.night}c0"
+  pen.line_width = 3.5
+  pen.stroke_text(text, at.x, at.y)
+  pen.fill_style = color
+  pen.fill_text(text, at.x, at.y)
 }
 
 // Shortens a text until it fits in the pen's font. It's empty if hardly any of it does.

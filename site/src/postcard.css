@@ -25,13 +25,17 @@ p { display: grid; line-height: 1.3; }
 .perfect { color: var(--gold); }
 .spoiler small { color: #ff9d9d; }
 b { font-variant-numeric: tabular-nums; }
-button { min-width: 9rem; border: 1px solid var(--line); }
+button { min-width: 9rem; }
 
 strong {
   overflow: hidden;
   font: italic 1.15rem var(--font-heading);
   text-overflow: ellipsis;
   white-space: nowrap;
+}
+
+@media (max-width: 56rem) {
+  .postcard { position: static; }
 }
 
 @media (max-width: 40rem) {

@@ -20,6 +20,7 @@ pub fn Scene.paint(self, pen: Pen) {
   for town in 0..@layout.town_count { @paint_town(pen, town) }
   for i, stay in stays { @paint_gap(pen, stay, @show.flown(i)) }
   thread.paint(pen, stays, @layout, @show.sewn())
+  for town in 0..@layout.town_count { @paint_name(pen, town) }
   @paint_landing_place(pen)
   for i, stay in stays { @paint_piece(pen, stay, @show.flown(i)) }
 }
@@ -29,17 +30,21 @@ fn Scene.ribbon(self, piece: Stay, lane: Lane) -> Ribbon {
   Ribbon { layout: @layout, lane, piece, days, blooms: @show.blooms[piece.town], flowers: @flowers }
 }
 
-fn Scene.paint_town(self, pen: Pen, town: Size) {
+fn Scene.paint_name(self, pen: Pen, town: Size) {
   journey = @show.journey
   lane = @layout.lane(town)
   color = colors.of_town(town, lightness: 78)
   labels.paint_title(pen, @layout, lane, journey.town_name(town), color, journey.town_score(town))
+}
+
+fn Scene.paint_town(self, pen: Pen, town: Size) {
+  lane = @layout.lane(town)
   @ribbon(Stay { town, from: 0, to: @layout.day_count }, lane).paint(pen)
 
   // The days that she spends elsewhere fall into shade as the thread is sewn.
   pen.begin_path()
   var left_on = 0
-  for stay in journey.stays().filter(stay => stay.town == town) {
+  for stay in @show.journey.stays().filter(stay => stay.town == town) {
     ribbon.add_outline(pen, @layout, lane.padded(), left_on, stay.from)
     left_on = stay.to
   }
