@@ -22,9 +22,10 @@ pub fn Island.new(center: Point, radius: F64, edit rng: Rng) -> Island {
   Island { center, radius, ripples }
 }
 
+// The coast never strays from the circle by more than a fifth, so it can't run off the map.
 fn Island.reach(self, angle: F64) -> F64 {
-  @radius
-    * (1.0 + @ripples.sum(ripple => ripple.height * (ripple.count * angle + ripple.phase).sin()))
+  stray = @ripples.sum(ripple => ripple.height * (ripple.count * angle + ripple.phase).sin())
+  @radius * (1.0 + 0.2 * (6.0 * stray).tanh())
 }
 
 pub fn Island.coast(self) -> List<Point> {
