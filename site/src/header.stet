@@ -11,12 +11,18 @@ pub data Header { width: Size, date: Size, town: Size?, warmth: Column, wind: Co
 pub fn Header.read(cells: [Text], system: System) -> Header? {
   Header {
     width: cells.size,
-    date: try find_named(cells, ["date", "datetime", "time", "day"]),
+    date: try find_date(cells),
     town: find_named(cells, ["town", "city", "place", "name", "location", "station"]),
     warmth: try find_column(cells, :warmth, system),
     wind: try find_column(cells, :wind, system),
     rain: try find_column(cells, :rain, system),
   }
+}
+
+// If the row would be a header but for one measure's column, this is that measure.
+pub fn lacking_measure(cells: [Text]) -> Measure? {
+  lacking = Measure.all.filter(measure => not cells.any(cell => measure_named(cell) == measure))
+  if lacking.size == 1 and find_date(cells) is not none { lacking[0] } else { none }
 }
 
 pub fn Header.describe(self) -> Text {
@@ -34,6 +40,8 @@ fn words_of(name: Str) -> List<Text> {
 
   spaced.words().map(word => "{word}")
 }
+
+fn find_date(cells: [Text]) -> Size? { find_named(cells, ["date", "datetime", "time", "day"]) }
 
 // Earlier words are preferred to later ones.
 fn find_named(cells: [Text], words: [Str]) -> Size? {

@@ -4,7 +4,7 @@ import csv
 import time { Date }
 import unicode
 import ./cells { read_cell, read_date }
-import ./header { Column, Header }
+import ./header { Column, Header, lacking_measure }
 import ./sheet { Sheet, town_limit }
 import ./units { System }
 import ./weather { Amount, Measure, Weather }
@@ -86,7 +86,12 @@ fn Reader.complaint(self, row: [Text]) -> Text {
 // Returns false if the line isn't a header.
 fn Reader.read_header(edit self, line: Str) -> Bool {
   separator = csv.guess_separator(line)
-  header = Header.read(split(line, separator), @system) else return false
+  names = split(line, separator)
+  if lacking_measure(names) is some(measure) {
+    fail @problem("This header has no column for {measure.name}.")
+  }
+
+  header = Header.read(names, @system) else return false
   @note(header.describe())
   if @doubt.take() is some(doubt) {
     @note("Skipped the text from line {doubt.line} down to the header on line {@line}.")

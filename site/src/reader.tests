@@ -77,3 +77,8 @@ test "no text makes it panic" (pieces: List<(u8, Text)>) {
   reading = read(heading + text, :metric) catch _ { return }
   expect (reading.sheet.records(none)?.day_count else 0) <= 366
 }
+
+test "a header that lacks one measure is told which, even after a good table" {
+  expect problem_in(heading + "Oslo,2026-01-01,1,2,3\n# Bath\nlatitude 51\ndate;temp;rain")
+    == "5: This header has no column for wind."
+}
