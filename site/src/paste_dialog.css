@@ -1,5 +1,6 @@
 .paste { width: 44rem; max-width: calc(100vw - 1.5rem); }
 h2 { font-size: 1.5rem; }
+.example { margin-inline-end: auto; }
 code { white-space: nowrap; }
 
 .files { display: grid; grid-template-columns: minmax(0, 1fr); gap: 0.5rem; }

@@ -4,6 +4,7 @@ import uploads
 import widgets/dialog
 import ./state
 import ./world { Pasted, Preview }
+import ./writer
 
 const example = """
   town, date, warmth (°C), wind (km/h), rain (mm)
@@ -69,6 +70,14 @@ view PasteForm(edit draft: Pasted, on.accept, on.close) {
     </div>
     <Verdict preview={@preview}/>
     <footer>
+      <button
+        type="button"
+        class="ghost example"
+        disabled={@preview is not :blank}
+        on.click={@draft.text = writer.write(state.invented_world.records)}
+      >
+        "Fill in an example"
+      </button>
       <button type="button" class="ghost" on.click={on.close()}>"Close"</button>
       if @preview is :blank and state.pasted_world is not none {
         <button class="danger">"Forget my towns"</button>

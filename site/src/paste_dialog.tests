@@ -81,3 +81,13 @@ test "her towns can be used even if the browser has no room to keep them" {
   tab.click("Chase this weather")
   expect headline(tab) == "9 perfect days out of 10"
 }
+
+test "the example is the continent's own weather, and never replaces her text" {
+  tab = open_tab("/")
+  invented = headline(tab)
+  tab.click("Paste your weather")
+  tab.click("Fill in an example")
+  expect tab.is_disabled("Fill in an example")
+  tab.click("Chase this weather")
+  expect tab.texts(css(".map h2")) == ["Your towns"] and headline(tab) == invented
+}
