@@ -55,7 +55,7 @@ main {
 
 .panel { padding: 1.1rem; border: 1px solid var(--line); border-radius: 1rem; background: var(--panel); }
 .panel h2 { font-size: 1.25rem; }
-.trip { grid-area: trip; display: flex; flex-wrap: wrap; gap: 1.25rem; }
+.trip { grid-area: trip; display: flex; flex-wrap: wrap; align-items: start; gap: 1.25rem; }
 
 @media (max-width: 56rem) {
   .page { padding: 1rem 0.9rem 0; }

@@ -8,7 +8,7 @@ code { white-space: nowrap; }
 textarea {
   field-sizing: fixed;
   width: 100%;
-  height: 13rem;
+  height: min(13rem, 32vw);
   font-family: ui-monospace, monospace;
   white-space: pre;
 }
