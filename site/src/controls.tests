@@ -54,3 +54,15 @@ test "the bars show the readings, and are lit between the thumbs" {
   expect (cold.height / mild.height).is_near((11.0 / 19.0).sqrt(), 0.01)
   expect tab.count(css(".warmth .bars :nth-child(28):not(.lit) + .lit ~ :nth-child(33)")) == 1
 }
+
+test "a thumb that's dragged into the other stops there" {
+  tab = open_three_towns()
+  slider = css(".warmth [role=group]")
+  box = tab.bounding_box(slider)
+  tab.point_at(slider, 8.0 + (box.width - 32.0) * 28.0 / 50.0, box.height / 2.0)
+  tab.pointer_down()
+  tab.point_at(slider, box.width, box.height / 2.0)
+  expect tab.texts(css(".warmth output")) == ["exactly 26 °C"]
+  tab.pointer_up()
+  expect tab.is_visible("No town ever has such a day. Try widening a range.")
+}
