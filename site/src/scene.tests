@@ -87,3 +87,19 @@ test "changes that come while the pieces are in the air still end on the right r
   expect ribbon_at(tab, joined_y) == "C..C.CC.C."
   expect ribbon_at(tab, town_y(0)) == "AAA...A..."
 }
+
+test "a perfect day that she misses is dimmer than one that she's there for" {
+  tab = open_three_towns()
+  visited = tab.color_at(css("#ribbons"), day_x(tab, 1) - 20.0, town_y(0) - 20.0)
+  missed = tab.color_at(css("#ribbons"), day_x(tab, 6) - 20.0, town_y(0) - 20.0)
+  expect missed.b < visited.b - 40
+}
+
+test "a line marks the day that she points at" {
+  tab = open_three_towns()
+  tab.point_at(css("#ribbons"), day_x(tab, 4), town_y(0))
+  between_ribbons = (town_y(0) + town_y(1)) / 2.0
+  marked =
+    [3, 4, 5].filter(day => tab.color_at(css("#ribbons"), day_x(tab, day), between_ribbons).a > 0)
+  expect marked == [4]
+}
