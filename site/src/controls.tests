@@ -1,5 +1,5 @@
 import test_tabs { css, open_tab }
-import ./driver { open_three_towns }
+import ./driver { headline, itinerary_rows, open_table, open_three_towns, paste, table_of }
 
 with test_tabs
 
@@ -65,4 +65,39 @@ test "a thumb that's dragged into the other stops there" {
   expect tab.texts(css(".warmth output")) == ["exactly 26 °C"]
   tab.pointer_up()
   expect tab.is_visible("No town ever has such a day. Try widening a range.")
+}
+
+test "one more notch on the shortest stay rules out a move, all along its slider" {
+  tab = open_three_towns()
+  for days in [1, 30, 75, 119] {
+    paste(tab, table_of([
+      ("Ash", "#".repeat(days)),
+      ("Birch", ".".repeat(days) + "#".repeat(days)),
+    ]))
+    tab.click("Chase this weather")
+    tab.type("Shortest stay", "{days}")
+    expect headline(tab) == "{2 * days} perfect days out of {2 * days}"
+    tab.type("Shortest stay", "{days + 1}")
+    expect tab.texts(css(".stay output")) == ["{days + 1} days"]
+    expect itinerary_rows(tab).size == 1
+  }
+}
+
+test "she gets every move that its slider shows, and no more" {
+  // The perfect day goes round the towns, so a move to the next one gains a day.
+  tab = open_table(table_of([
+    ("Ash", "#...".repeat(8)),
+    ("Birch", ".#..".repeat(8)),
+    ("Cove", "..#.".repeat(8)),
+    ("Dale", "...#".repeat(8)),
+  ]))
+  tab.type("Shortest stay", "1")
+  for moves in 0..=30 {
+    tab.type("Most moves", "{moves}")
+    expect tab.texts(css(".moves output")) == ["{moves}"]
+
+    // Every fourth move only brings her back to the start of the round, which gains nothing.
+    expect headline(tab) == "{8 + moves - moves / 4} perfect days out of 32"
+    expect itinerary_rows(tab).size == moves + Int(moves == 0 or moves % 4 != 0)
+  }
 }

@@ -1,5 +1,6 @@
 // Steps that the page tests share.
 import test_tabs { BrowserTab, css, open_blank_tab }
+import ./samples { date }
 
 // With two moves and stays of two days, the best route is Ash for 3 days, Cove for 4 and Birch for
 // 3, which has 9 perfect days. Birch's missing readings would win if they counted.
@@ -20,7 +21,8 @@ pub fn table_of(towns: [(Text, Text)]) -> Text {
         else => "5,30,0"
       }
 
-      text += "{name},2026-01-{Int(day + 1).zero_pad(2)},{readings}\n"
+      dated = date("2026-01-01").plus_days(day) else panic("that's a date")
+      text += "{name},{dated},{readings}\n"
     }
   }
 
@@ -34,17 +36,24 @@ pub fn paste(tab: BrowserTab, text: Str) {
 }
 
 pub fn open_three_towns(is_animated: Bool = false) -> BrowserTab {
+  open_table(table_of(three_towns), is_animated)
+}
+
+// Opens the page on this weather, with two moves and stays of two days.
+pub fn open_table(text: Str, is_animated: Bool = false) -> BrowserTab {
   tab = open_blank_tab()
   tab.set_reduced_motion(not is_animated)
   tab.visit("/")
   tab.type("Most moves", "2")
   tab.type("Shortest stay", "2")
-  paste(tab, table_of(three_towns))
+  paste(tab, text)
   tab.click("Chase this weather")
   tab
 }
 
 pub fn headline(tab: BrowserTab) -> Text { tab.texts(css(".stage h2")).join("") }
+
+pub fn itinerary_rows(tab: BrowserTab) -> List<Text> { tab.texts(css("tbody tr:has(.town)")) }
 
 // Where things are on the main canvas when it shows the three towns. These are worked out apart
 // from layout.stet, so that they check it.

@@ -66,10 +66,14 @@ pub fn Wishes.ideal(self) -> Ideal {
 }
 
 pub fn Wishes.limits(self) -> Limits {
+  claim result.most_moves == @most_moves and result.shortest_stay == @shortest_stay
+
   Limits { most_moves: @most_moves, shortest_stay: @shortest_stay }
 }
 
 pub fn Wishes.switch_to(edit self, system: System) {
+  claim self == Wishes { ..old self, system, spans: @spans }
+
   @spans = @spans.translated(@system, system)
   @system = system
 }
