@@ -25,7 +25,10 @@ const missing_words: List<Text> = [
 ]
 
 // Weather stations write numbers like these when they have nothing to report.
-const missing_codes = [-99.0, -99.9, 99.99, 999.0, 999.9]
+const missing_codes = [-99.0, -99.9, -99.99, 99.99, 999.0, 999.9]
+
+// A spreadsheet may group a code's thousands, and that comma isn't a decimal one.
+const grouped_codes: List<Text> = ["-9,999", "9,999"]
 
 // These are a little beyond the world's records.
 table possible_readings(measure: Measure) -> (Amount, Amount) {
@@ -35,8 +38,20 @@ table possible_readings(measure: Measure) -> (Amount, Amount) {
 }
 
 pub fn read_cell(cell: Str, measure: Measure, unit: Unit) -> Cell {
-  if missing_words.has(cell.lower_ascii()) { return :missing }
-  number = cell.replace(",", ".").replace("−", "-").to_float() else return :unreadable
+  claim if cell == "" { result == :missing }
+
+  // Whatever the cell says, no weather comes of it that Earth couldn't have, such as -9999.
+  claim if result is :reading(amount) {
+    match measure {
+      :warmth => -95 <= amount <= 65
+      :wind => 0 <= amount <= 450
+      :rain => 0 <= amount <= 2000
+    }
+  }
+
+  text = cell.lower_ascii().replace("−", "-")
+  if missing_words.has(text) or grouped_codes.has(text) { return :missing }
+  number = text.replace(",", ".").to_float() else return :unreadable
   amount = unit.amount(number) else return :missing
   (least, most) = possible_readings(measure)
   if missing_codes.has(number) or amount < least or amount > most { return :missing }
