@@ -33,15 +33,17 @@ pub fn read(text: Str, system: System) -> Reading fails Problem {
   var reader = Reader { system }
   for index, line in text.lines() {
     reader.line = index + 1
-    if line.trim().strip_prefix("#") is some(title) {
-      reader.begin_town(title)
-    } else {
-      reader.read_line(line)
-    }
+    if title_in(line) is some(title) { reader.begin_town(title) } else { reader.read_line(line) }
   }
 
   reader.raise_doubt()
   Reading { sheet: reader.sheet, notes: reader.notes }
+}
+
+// A row may begin with #N/A, which is a spreadsheet's missing reading and not a title.
+fn title_in(line: Str) -> Str? {
+  title = try line.trim().strip_prefix("#")
+  if title.lower_ascii().starts_with("n/a") { none } else { title }
 }
 
 fn Reader.problem(self, message: Str) -> Problem { Problem { line: @line, message } }

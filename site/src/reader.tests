@@ -1,3 +1,4 @@
+import random
 import ./samples { date }
 import ./weather { Records }
 
@@ -81,4 +82,68 @@ test "no text makes it panic" (pieces: List<(u8, Text)>) {
 test "a header that lacks one measure is told which, even after a good table" {
   expect problem_in(heading + "Oslo,2026-01-01,1,2,3\n# Bath\nlatitude 51\ndate;temp;rain")
     == "5: This header has no column for wind."
+}
+
+test "a row that begins with #N/A has a missing reading, and doesn't begin a new town" {
+  records = records_in("# Oslo\ntemp,wind,rain,date\n#N/A,1,0,2026-01-01\n21,2,0,2026-01-02")
+  expect records.towns.map(town => town.name) == ["Oslo"]
+  expect records.towns[0].days
+    == [Weather { wind: 1, rain: 0 }, Weather { warmth: 21, wind: 2, rain: 0 }]
+}
+
+type Place = oslo | bath | kyoto
+type DayOfMarch = Int where 1 <= it <= 9
+type Tenths = Int where 0 <= it <= 400
+
+// The readings are of warmth, wind and rain.
+data Entry { place: Place, day: DayOfMarch, readings: [Tenths?; 3] }
+
+// The seed picks the order of the columns, the separator, and how each gap is written.
+fn written(entries: [Entry], has_titles: Bool, seed: u32) -> Text {
+  var rng = random.new(seed)
+  var order = List.filled_by(if has_titles { 4 } else { 5 }, column => column)
+  rng.shuffle(edit order)
+  (separator, point) = [(",", "."), (";", ","), ("\t", ".")][rng.below(3)]
+  gaps = ["", "NA", "#N/A", "-9999", "999{point}9"]
+
+  names = ["warmth", "wind", "rain", "date", "town"]
+  var lines: List<Text> = [order.map(column => names[column]).join(separator)]
+  for entry in entries {
+    var row = List<Text>()
+    for reading in entry.readings {
+      row.push(if reading is some(n) { "{n / 10}{point}{n % 10}" } else { gaps[rng.below(5)] })
+    }
+
+    row.extend(["2026-03-0{entry.day}", "{entry.place.name}"])
+    if has_titles { lines.push("# {entry.place.name}") }
+    lines.push(order.map(column => row[column]).join(separator))
+  }
+
+  lines.join("\n")
+}
+
+fn weather_of(entry: Entry) -> Weather {
+  amounts = entry.readings.map(reading => reading.map(tenths => Amount.units(100 * tenths)))
+  Weather { warmth: amounts[0], wind: amounts[1], rain: amounts[2] }
+}
+
+test "however a table is laid out, each reading reaches its own town, day and measure" (
+  drawn: List<Entry>,
+  has_titles: Bool,
+  seed: u32,
+) {
+  var entries = Map<(Text, Int), Entry>()
+  for entry in drawn { entries[(entry.place.name, entry.day)] = entry }
+  days = drawn.map(entry => entry.day)
+  (some(first), some(last)) = (days.min(), days.max()) else return
+
+  records = records_in(written(entries.values(), has_titles, seed))
+  expect records.first_date == date("2026-03-0{first}") and records.day_count == last - first + 1
+  expect records.towns.map(town => town.name)
+    == Set.of(drawn.map(entry => "{entry.place.name}")).keys()
+  for town in records.towns {
+    for day, weather in town.days {
+      expect weather == (entries.get((town.name, first + day)).map(weather_of) else Weather {})
+    }
+  }
 }
