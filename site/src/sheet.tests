@@ -21,3 +21,13 @@ test "longer records are taken a calendar year at a time" {
 }
 
 test "an empty sheet has no records" { expect Sheet().records(none) is none }
+
+test "of two years that are as full as each other, the later is chosen, leap day or not" {
+  expect sheet_of(["2024-02-28", "2024-02-29", "2025-12-31"]).choose_year(none) == 2025
+}
+
+test "a town that lists no day of the chosen year has no readings in it" {
+  var sheet = sheet_of(["2024-05-01", "2024-05-02"])
+  _ = sheet.add("Bath", date("2022-05-01"), Weather { warmth: 20, wind: 5, rain: 0 })
+  expect sheet.records(2024)?.towns[1] == Town { name: "Bath", days: [Weather {}, Weather {}] }
+}
