@@ -26,6 +26,11 @@ spec fn worth(stay: Stay, onward: [Choice], matches: Matches) -> Int {
   perfect_days_in(stay, matches) + score_from(stay.to, onward)
 }
 
+// No score is more than the days that are left, so adding them up can't overflow.
+spec fn is_bounded(layer: [Choice], matches: Matches) -> Bool {
+  every day, choice in layer { 0 <= choice.score <= matches.day_count - day }
+}
+
 // There's a choice for each day on which a stay can begin, and its score is right.
 spec fn is_sound(layer: [Choice], onward: [Choice], matches: Matches, shortest: Int) -> Bool {
   layer.size == matches.day_count - shortest + 1 and every day, choice in layer {
@@ -57,6 +62,8 @@ pub fn all_layers(matches: Matches, limits: Limits) -> List<List<Choice>> {
 
   var layers: List<List<Choice>> = [best_choices([], matches, limits.shortest_stay)]
   for moves in 0..limits.most_moves {
+    invariant every layer in layers { is_bounded(layer, matches) }
+
     layers.push(best_choices(layers[moves], matches, limits.shortest_stay))
   }
 
@@ -65,8 +72,8 @@ pub fn all_layers(matches: Matches, limits: Limits) -> List<List<Choice>> {
 
 // `onward` is empty if there are no moves left.
 fn best_choices(onward: [Choice], matches: Matches, shortest: Size) -> List<Choice> {
-  proved require 1 <= shortest <= matches.day_count
-  claim is_best(result, onward, matches, shortest)
+  proved require 1 <= shortest <= matches.day_count and is_bounded(onward, matches)
+  claim is_best(result, onward, matches, shortest) and is_bounded(result, matches)
 
   var best = choices_in(0, onward, matches, shortest)
   for town in 1..matches.rows.size {
@@ -101,6 +108,7 @@ fn better_of(these: [Choice], those: [Choice]) -> List<Choice> {
 // on which she could leave, so it's enough to go backward and remember the best of those.
 fn choices_in(town: Size, onward: [Choice], matches: Matches, shortest: Size) -> List<Choice> {
   proved require town < matches.rows.size and 1 <= shortest <= matches.day_count
+  proved require is_bounded(onward, matches)
   claim is_sound(result, onward, matches, shortest)
   claim every stay: Stay {
     if stay.town == town and is_option(stay, onward, matches, shortest) {
@@ -150,7 +158,7 @@ fn choices_in(town: Size, onward: [Choice], matches: Matches, shortest: Size) ->
 }
 
 fn choice_of(stay: Stay, onward: [Choice], matches: Matches) -> Choice {
-  proved require is_allowed(stay, matches, 0)
+  proved require is_allowed(stay, matches, 0) and is_bounded(onward, matches)
   claim result.stay == stay and result.score == worth(stay, onward, matches)
 
   Choice { stay, score: matches.count(stay.town, stay.from, stay.to) + score_from(stay.to, onward) }

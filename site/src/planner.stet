@@ -1,7 +1,7 @@
 // Finds the happiest route, by reading it off the layers from day 0.
 import ./layers { Choice, all_layers, are_best, is_no_better, score_from }
 import ./matches { Matches }
-import ./route { Limits, Stay, is_allowed, is_route, perfect_days, perfect_days_in }
+import ./route { Limits, Stay, is_allowed, is_best_score, is_route, perfect_days, perfect_days_in }
 
 pub data Plan {
   stays: List<Stay>,
@@ -12,6 +12,8 @@ pub data Plan {
 
 // There's no plan only if the records are shorter than the shortest stay.
 pub fn plan(matches: Matches, limits: Limits) -> Plan? {
+  claim never panics
+  claim terminates
   claim (result is none) == (matches.day_count < limits.shortest_stay)
   claim if result is some(best) {
     is_route(best.stays, matches, limits) and best.score == perfect_days(best.stays, matches)
@@ -32,6 +34,13 @@ pub fn plan(matches: Matches, limits: Limits) -> Plan? {
     }
   }
 
+  claim if result is some(best) {
+    best.scores_by_moves.size == limits.most_moves + 1
+      and every moves, score in best.scores_by_moves {
+        is_best_score(score, moves, matches, limits)
+      }
+  }
+
   if matches.day_count < limits.shortest_stay { return none }
   layers = all_layers(matches, limits)
   moves = fewest_best_moves(layers)
@@ -40,7 +49,7 @@ pub fn plan(matches: Matches, limits: Limits) -> Plan? {
       perfect_days(other, matches) <= layers[other.size - 1][0].score
     }
   } by {
-    no_route_beats_the_layers(other, 0, layers, matches, limits)
+    no_route_beats_the_layers(other, 0, other.size - 1, layers, matches, limits)
   }
 
   stays = follow(layers, moves, matches, limits)
@@ -51,8 +60,32 @@ pub fn plan(matches: Matches, limits: Limits) -> Plan? {
   Plan {
     stays,
     score: layers[moves][0].score,
-    scores_by_moves: layers.map(layer => layer[0].score),
+    scores_by_moves: best_scores(layers, matches, limits),
   }
+}
+
+fn best_scores(layers: [List<Choice>], matches: Matches, limits: Limits) -> List<Int> {
+  proved require layers.size == limits.most_moves + 1
+    and are_best(layers, matches, limits.shortest_stay)
+  proved require limits.shortest_stay <= matches.day_count
+  claim result.size == layers.size
+  claim every moves, score in result { is_best_score(score, moves, matches, limits) }
+
+  prove every moves, layer in layers {
+    layer.size > 0 and is_best_score(layer[0].score, moves, matches, limits)
+  } by {
+    prove every other: List<Stay> {
+      if is_route(other, matches, limits) and other.size <= moves + 1 {
+        perfect_days(other, matches) <= layer[0].score
+      }
+    } by {
+      no_route_beats_the_layers(other, 0, moves, layers, matches, limits)
+    }
+
+    prove is_route(follow(layers, moves, matches, limits), matches, limits)
+  }
+
+  layers.map(layer => layer[0].score)
 }
 
 fn fewest_best_moves(layers: [List<Choice>]) -> Size {
@@ -74,6 +107,8 @@ fn follow(layers: [List<Choice>], moves: Size, matches: Matches, limits: Limits)
     and moves <= limits.most_moves
     and are_best(layers, matches, limits.shortest_stay)
   proved require limits.shortest_stay <= matches.day_count
+  claim never panics
+  claim terminates
   claim is_route(result, matches, limits) and result.size <= moves + 1
   claim perfect_days(result, matches) == layers[moves][0].score
 
@@ -105,26 +140,29 @@ fn follow(layers: [List<Choice>], moves: Size, matches: Matches, limits: Limits)
   stays
 }
 
-// From any of its stays on, a route scores no more than the layer for the moves that it has left.
+// From any of its stays on, a route scores no more than a layer with enough moves for the rest.
 proof fn no_route_beats_the_layers(
   stays: [Stay],
   at: Int,
+  moves: Int,
   layers: [List<Choice>],
   matches: Matches,
   limits: Limits,
 ) {
   require is_route(stays, matches, limits) and 0 <= at < stays.size
-  require layers.size == limits.most_moves + 1 and are_best(layers, matches, limits.shortest_stay)
-  claim stays[at].from < layers[stays.size - 1 - at].size
-  claim perfect_days(stays[at..], matches)
-    <= score_from(stays[at].from, layers[stays.size - 1 - at])
+  require stays.size - 1 - at <= moves < layers.size
+  require are_best(layers, matches, limits.shortest_stay)
+  claim stays[at].from < layers[moves].size
+  claim perfect_days(stays[at..], matches) <= score_from(stays[at].from, layers[moves])
   decreases stays.size - at
 
-  moves = stays.size - 1 - at
+  if at + 1 < stays.size {
+    no_route_beats_the_layers(stays, at + 1, moves - 1, layers, matches, limits)
+  }
+
   if moves == 0 {
     prove is_no_better(stays[at], layers[0], [], matches)
   } else {
-    no_route_beats_the_layers(stays, at + 1, layers, matches, limits)
     prove is_no_better(stays[at], layers[moves], layers[moves - 1], matches)
   }
 }

@@ -34,6 +34,20 @@ pub spec fn perfect_days(stays: [Stay], matches: Matches) -> Int {
   stays.sum(stay => perfect_days_in(stay, matches))
 }
 
+// Some route with at most this many moves has this score, and none has a higher one.
+pub spec fn is_best_score(score: Int, moves: Int, matches: Matches, limits: Limits) -> Bool {
+  (every stays: List<Stay> {
+    if is_route(stays, matches, limits) and stays.size <= moves + 1 {
+      perfect_days(stays, matches) <= score
+    }
+  })
+    and any stays: List<Stay> {
+      is_route(stays, matches, limits)
+        and stays.size <= moves + 1
+        and perfect_days(stays, matches) == score
+    }
+}
+
 // A route's first few stays cover each day once, up to the end of the last of them.
 pub proof fn covers_days_once(
   stays: [Stay],
