@@ -34,6 +34,11 @@ pub fn plan(matches: Matches, limits: Limits) -> Plan? {
     }
   }
 
+  // Every move takes her to another town.
+  claim if result is some(best) {
+    every i in 1..best.stays.size { best.stays[i].town != best.stays[i - 1].town }
+  }
+
   claim if result is some(best) {
     best.scores_by_moves.size == limits.most_moves + 1
       and every moves, score in best.scores_by_moves {
@@ -55,6 +60,10 @@ pub fn plan(matches: Matches, limits: Limits) -> Plan? {
   stays = follow(layers, moves, matches, limits)
   prove every day in 0..matches.day_count { stays.count(stay => stay.covers(day)) == 1 } by {
     route.covers_days_once(stays, stays.size, day, matches, limits)
+  }
+
+  prove every i in 1..stays.size { stays[i].town != stays[i - 1].town } by {
+    if stays[i].town == stays[i - 1].town { route.joining_loses_nothing(stays, i, matches, limits) }
   }
 
   Plan {

@@ -61,3 +61,23 @@ pub proof fn covers_days_once(
 
   if few > 1 { covers_days_once(stays, few - 1, day, matches, limits) }
 }
+
+// The route with stay `i` made part of the one before it.
+pub spec fn joined(stays: [Stay], i: Int) -> [Stay] {
+  require 1 <= i < stays.size
+
+  stays[..i - 1] + [Stay { ..stays[i - 1], to: stays[i].to }] + stays[i + 1..]
+}
+
+// Two stays running in one town could be one stay, which would save a move.
+pub proof fn joining_loses_nothing(stays: [Stay], i: Int, matches: Matches, limits: Limits) {
+  require is_route(stays, matches, limits) and 1 <= i < stays.size
+  require stays[i].town == stays[i - 1].town
+  claim is_route(joined(stays, i), matches, limits) and joined(stays, i).size == stays.size - 1
+  claim perfect_days(joined(stays, i), matches) == perfect_days(stays, matches)
+
+  (first, second) = (stays[i - 1], stays[i])
+  prove perfect_days_in(Stay { ..first, to: second.to }, matches)
+    == perfect_days_in(first, matches) + perfect_days_in(second, matches)
+  prove stays == stays[..i - 1] + [first, second] + stays[i + 1..]
+}
