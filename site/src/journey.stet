@@ -1,24 +1,28 @@
 // Everything that follows from some records and some wishes. The page shows one of these.
 import ./ideal { Ideal }
-import ./matches { Matches }
-import ./planner { Plan }
-import ./route { Limits, Stay }
+import ./matches { Matches, are_matches }
+import ./planner { Plan, is_best_plan }
+import ./route { Limits, Stay, is_best_score }
 import ./weather { Records }
 
 pub type Journey {
   pub readonly records: Records,
   pub readonly ideal: Ideal,
+  pub readonly limits: Limits,
   pub readonly matches: Matches,
   pub readonly plan: Plan?,
 }
-  claim @matches == Matches(@records, @ideal)
+  claim are_matches(@matches, @records, @ideal)
+  claim (@plan is none) == (@records.day_count < @limits.shortest_stay)
+  claim if @plan is some(plan) { is_best_plan(plan, @matches, @limits) }
 
 pub fn Journey.new(records: Records, ideal: Ideal, limits: Limits) -> Journey {
-  claim result.records == records and result.ideal == ideal
-  claim result.plan == planner.plan(result.matches, limits)
+  claim never panics
+  claim terminates
+  claim result.records == records and result.ideal == ideal and result.limits == limits
 
   matches = Matches(records, ideal)
-  Journey { records, ideal, plan: planner.plan(matches, limits), matches }
+  Journey { records, ideal, limits, plan: planner.plan(matches, limits), matches }
 }
 
 // This is empty if there's no route.
@@ -27,14 +31,28 @@ pub fn Journey.stays(self) -> [Stay] {
 }
 
 pub fn Journey.town_on(self, day: Int) -> Size? {
+  claim (result is not none) == (@plan is not none and 0 <= day < @records.day_count)
+  claim every stay in @stays() {
+    if stay.covers(day) { result == stay.town }
+  }
+
   @stays().first_where(stay => stay.covers(day))?.town
 }
 
 pub fn Journey.town_name(self, town: Size) -> Str { @records.towns[town].name }
 
-pub fn Journey.town_score(self, town: Size) -> Int { @matches.count(town, 0, @matches.day_count) }
+pub fn Journey.town_score(self, town: Size) -> Int {
+  require town < @records.towns.size
+  claim result == @records.towns[town].days.count(weather => @ideal.is_met_by(weather))
+
+  prove @matches.rows[town] == @records.towns[town].days.map(weather => @ideal.is_met_by(weather))
+  @matches.count(town, 0, @matches.day_count)
+}
 
 fn Journey.best_home(self) -> Size {
+  claim result < @records.towns.size
+  claim every town in 0..@records.towns.size { @town_score(town) <= @town_score(result) }
+
   var best: Size = 0
   for town, _ in @records.towns {
     if @town_score(town) > @town_score(best) { best = town }
@@ -66,6 +84,14 @@ pub fn Journey.summary(self) -> Text {
 }
 
 pub fn Journey.advice_on_moves(self) -> Text {
+  // If she uses all of her moves, it says what the best route with one fewer would lose.
+  claim if @plan is some(plan) and @limits.most_moves > 0 and plan.stays.size > @limits.most_moves {
+    any cost in 1..=plan.score {
+      is_best_score(plan.score - cost, @limits.most_moves - 1, @matches, @limits)
+        and result == "One fewer would cost {Int(cost).with_noun("perfect day", "perfect days")}."
+    }
+  }
+
   plan = @plan else return "There’s no route to spend them on."
   (scores, moves) = (plan.scores_by_moves, Int(plan.stays.size) - 1)
   spare = Int(scores.size) - 1 - moves

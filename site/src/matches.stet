@@ -17,11 +17,17 @@ spec fn are_totals(totals: [Size], row: [Bool]) -> Bool {
     and every day, total in totals { total == row[..day].count(is_perfect => is_perfect) }
 }
 
+pub spec fn are_matches(matches: Matches, records: Records, ideal: Ideal) -> Bool {
+  matches.day_count == records.day_count
+    and matches.rows.size == records.towns.size
+    and every town, row in matches.rows {
+      every day, is_perfect in row { is_perfect == ideal.is_met_by(records.towns[town].days[day]) }
+    }
+}
+
 pub fn Matches.new(records: Records, ideal: Ideal) -> Matches {
-  claim result.day_count == records.day_count and result.rows.size == records.towns.size
-  claim every town, row in result.rows {
-    every day, is_perfect in row { is_perfect == ideal.is_met_by(records.towns[town].days[day]) }
-  }
+  claim never panics
+  claim are_matches(result, records, ideal)
 
   rows = records.towns.map(town => town.days.map(weather => ideal.is_met_by(weather)))
   totals = rows.map(row => running_totals(row))

@@ -10,41 +10,43 @@ pub data Plan {
   scores_by_moves: List<Int>,
 }
 
+// She's never nowhere, and never in two towns at once.
+spec fn has_one_town_a_day(stays: [Stay], matches: Matches) -> Bool {
+  every day in 0..matches.day_count { stays.count(stay => stay.covers(day)) == 1 }
+}
+
+// Every move takes her to another town.
+spec fn has_real_moves(stays: [Stay]) -> Bool {
+  every i in 1..stays.size { stays[i].town != stays[i - 1].town }
+}
+
+// No route has more perfect days, and none has as many with fewer moves.
+spec fn is_unbeaten(best: Plan, matches: Matches, limits: Limits) -> Bool {
+  every other: List<Stay> {
+    if is_route(other, matches, limits) {
+      perfect_days(other, matches) <= best.score
+        and (perfect_days(other, matches) < best.score or other.size >= best.stays.size)
+    }
+  }
+}
+
+// All that's promised of a plan.
+pub spec fn is_best_plan(best: Plan, matches: Matches, limits: Limits) -> Bool {
+  is_route(best.stays, matches, limits)
+    and best.score == perfect_days(best.stays, matches)
+    and has_one_town_a_day(best.stays, matches)
+    and has_real_moves(best.stays)
+    and is_unbeaten(best, matches, limits)
+    and best.scores_by_moves.size == limits.most_moves + 1
+    and every moves, score in best.scores_by_moves { is_best_score(score, moves, matches, limits) }
+}
+
 // There's no plan only if the records are shorter than the shortest stay.
 pub fn plan(matches: Matches, limits: Limits) -> Plan? {
   claim never panics
   claim terminates
   claim (result is none) == (matches.day_count < limits.shortest_stay)
-  claim if result is some(best) {
-    is_route(best.stays, matches, limits) and best.score == perfect_days(best.stays, matches)
-  }
-
-  // She's never nowhere, and never in two towns at once.
-  claim if result is some(best) {
-    every day in 0..matches.day_count { best.stays.count(stay => stay.covers(day)) == 1 }
-  }
-
-  // No route has more perfect days, and none has as many with fewer moves.
-  claim if result is some(best) {
-    every other: List<Stay> {
-      if is_route(other, matches, limits) {
-        perfect_days(other, matches) <= best.score
-          and (perfect_days(other, matches) < best.score or other.size >= best.stays.size)
-      }
-    }
-  }
-
-  // Every move takes her to another town.
-  claim if result is some(best) {
-    every i in 1..best.stays.size { best.stays[i].town != best.stays[i - 1].town }
-  }
-
-  claim if result is some(best) {
-    best.scores_by_moves.size == limits.most_moves + 1
-      and every moves, score in best.scores_by_moves {
-        is_best_score(score, moves, matches, limits)
-      }
-  }
+  claim if result is some(best) { is_best_plan(best, matches, limits) }
 
   if matches.day_count < limits.shortest_stay { return none }
   layers = all_layers(matches, limits)
