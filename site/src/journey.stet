@@ -2,7 +2,7 @@
 import ./ideal { Ideal }
 import ./matches { Matches, are_matches }
 import ./planner { Plan, is_best_plan }
-import ./route { Limits, Stay, is_best_score }
+import ./route { Limits, Stay, is_best_score, perfect_days, perfect_days_in }
 import ./weather { Records }
 
 pub type Journey {
@@ -32,6 +32,7 @@ pub fn Journey.stays(self) -> [Stay] {
 
 pub fn Journey.town_on(self, day: Int) -> Size? {
   claim (result is not none) == (@plan is not none and 0 <= day < @records.day_count)
+  claim if result is some(town) { town < @records.towns.size }
   claim every stay in @stays() {
     if stay.covers(day) { result == stay.town }
   }
@@ -61,8 +62,44 @@ fn Journey.best_home(self) -> Size {
   best
 }
 
+// Whether the weather is perfect in the town that she's in on this day.
+spec fn Journey.is_happy_on(self, day: Int) -> Bool {
+  0 <= day < @records.day_count
+    and @town_on(day) is some(town)
+    and @ideal.is_met_by(@records.towns[town].days[day])
+}
+
+spec fn Journey.happy_days(self, before: Int) -> Int {
+  range_list(0, before).count(day => @is_happy_on(day))
+}
+
+// Counting day by day agrees with counting stay by stay, as far as any day of stay `at`.
+proof fn counts_agree(journey: Journey, stays: [Stay], at: Int, day: Size) {
+  require journey.plan is some(plan) and stays == plan.stays
+  require 0 <= at < stays.size and stays[at].from <= day <= stays[at].to
+  claim journey.happy_days(day)
+    == perfect_days(stays[..at], journey.matches)
+      + perfect_days_in(Stay { ..stays[at], to: day }, journey.matches)
+  decreases (at, day)
+
+  if day > stays[at].from {
+    counts_agree(journey, stays, at, day - 1)
+    prove journey.is_happy_on(day - 1) == journey.matches.rows[stays[at].town][day - 1]
+    prove journey.happy_days(day) == journey.happy_days(day - 1) + Int(journey.is_happy_on(day - 1))
+  } else if at > 0 {
+    counts_agree(journey, stays, at - 1, day)
+  }
+}
+
 pub fn Journey.headline(self) -> Text {
+  // It promises just as many perfect days as she'd have if she lived the route, a day at a time.
+  claim if @plan is some(plan) {
+    plan.score == @happy_days(@records.day_count)
+      and result == "{plan.score.with_noun("perfect day")} out of {@records.day_count}"
+  }
+
   plan = @plan else return "No route fits"
+  proof counts_agree(self, plan.stays, plan.stays.size - 1, @records.day_count)
   "{plan.score.with_noun("perfect day", "perfect days")} out of {@records.day_count}"
 }
 
