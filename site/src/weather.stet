@@ -30,8 +30,15 @@ pub data Town { name: Text, days: List<Weather> }
 
 // Towns and days are known by their positions here, counting from 0.
 pub data Records { first_date: time.Date, day_count: Size, towns: List<Town> }
-  where day_count > 0 and towns.size > 0 and every town in towns { town.days.size == day_count }
+  where day_count > 0
+    and first_date.plus_days(day_count - 1) is not none
+    and towns.size > 0
+    and every town in towns { town.days.size == day_count }
 
 pub fn Records.date(self, day: Int) -> time.Date {
+  require 0 <= day < @day_count
+  claim time.days_between(@first_date, result) == day
+
+  proof time.date_round_trip_from_day(@first_date.day_number() + day)
   @first_date.plus_days(day) else panic("a recorded day is on the calendar")
 }
