@@ -1,10 +1,13 @@
 import icons { Icon }
 import ./controls { Controls }
 import ./itinerary { Itinerary }
+import ./lettering { CanvasLettering, Lettering }
 import ./paste_dialog { PasteButton }
 import ./route_map { RouteMap }
 import ./stage { Stage }
 import ./state
+
+with Lettering = CanvasLettering {}
 
 view Page() {
   <div class="page dark">

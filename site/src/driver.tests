@@ -61,6 +61,12 @@ pub const joined_y = 54.0
 
 pub fn town_y(town: Int) -> F64 { 186.0 + 80.0 * F64(town) }
 
-pub fn day_x(tab: BrowserTab, day: Int) -> F64 {
-  124.0 + (tab.bounding_box(css("#ribbons")).width - 129.0) * (F64(day) + 0.5) / 10.0
+pub fn day_x(tab: BrowserTab, day: Int) -> F64 { dawn_x(tab, 2 * day + 1, 20) }
+
+// Where a day begins, in records of any length.
+pub fn dawn_x(tab: BrowserTab, day: Int, day_count: Int) -> F64 {
+  124.0 + (tab.bounding_box(css("#ribbons")).width - 129.0) * F64(day) / F64(day_count)
 }
+
+// On the map, the three towns go clockwise from the top. These are shares of its width.
+pub const map_sites: List<(F64, F64)> = [(0.5, 0.16), (0.794, 0.67), (0.206, 0.67)]

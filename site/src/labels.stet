@@ -4,6 +4,7 @@ import ./calendar { month_of, short_date }
 import ./colors
 import ./geometry { Point }
 import ./layout { Lane, Layout, calendar_y, joined_lane }
+import ./lettering { Lettering }
 import ./pen { Pen, fitted, name_font, small_font, write }
 import ./route { Stay }
 import ./weather { Records }
@@ -21,7 +22,9 @@ pub fn paint_calendar(pen: Pen, layout: Layout, records: Records) {
     pen.fill_style = "#ffffff14"
     pen.fill_rect(x, calendar_y - 11.0, 1, layout.height())
     pen.fill_style = colors.soft_ink
-    if free_from <= layout.width { pen.fill_text(label, x + 3.0, calendar_y) }
+    if free_from <= layout.width {
+      Lettering.fill(pen, label, Point { x: x + 3.0, y: calendar_y }, none)
+    }
   }
 }
 
@@ -53,6 +56,6 @@ pub fn paint_caption(pen: Pen, layout: Layout, stay: Stay, name: Str) {
 
   // A name that nearly fits is squeezed rather than cut.
   room = right - left - 4.0
-  pen.fill_text(fitted(pen, name, room * 1.2), (left + right) / 2.0, y, max_width: room)
+  Lettering.fill(pen, fitted(pen, name, room * 1.2), Point { x: (left + right) / 2.0, y }, room)
   pen.text_align = :left
 }

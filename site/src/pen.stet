@@ -3,6 +3,7 @@ import browser
 import math { tau }
 import ./colors
 import ./geometry { Point }
+import ./lettering { Lettering }
 
 pub type Pen = CanvasRenderingContext2D
 
@@ -60,7 +61,7 @@ pub fn write(pen: Pen, text: Str, at: Point, color: Str) {
   pen.line_width = 3.5
   pen.stroke_text(text, at.x, at.y)
   pen.fill_style = color
-  pen.fill_text(text, at.x, at.y)
+  Lettering.fill(pen, text, at, none)
 }
 
 // Shortens a text until it fits in the pen's font. It's empty if hardly any of it does.

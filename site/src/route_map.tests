@@ -1,10 +1,7 @@
 import test_tabs { BrowserTab, css }
-import ./driver { day_x, joined_y, open_three_towns }
+import ./driver { day_x, joined_y, map_sites, open_three_towns }
 
 with test_tabs
-
-// The three towns go clockwise from the top. These are shares of the map's width.
-const towns = [(0.5, 0.16), (0.794, 0.67), (0.206, 0.67)]
 
 // The arrows from Ash to Cove, Cove to Birch, and Birch to Ash. Bowing left takes each inward.
 const arrows = [(0.417, 0.452), (0.5, 0.596), (0.583, 0.452)]
@@ -21,13 +18,13 @@ test "the map draws the moves made so far, and rings the town that she's in" {
   tab = open_three_towns()
   expect tab.name_of(css("#map")) == "A map of the route: Ash, then Cove, then Birch"
   expect are_bright(tab, arrows) == [true, true, false]
-  expect are_bright(tab, towns, shift: 10.0) == [true, false, false]
+  expect are_bright(tab, map_sites, shift: 10.0) == [true, false, false]
 
   tab.point_at(css("#ribbons"), day_x(tab, 6), joined_y)
   expect are_bright(tab, arrows) == [true, false, false]
-  expect are_bright(tab, towns, shift: 10.0) == [false, false, true]
+  expect are_bright(tab, map_sites, shift: 10.0) == [false, false, true]
 
   tab.point_at(css("#ribbons"), day_x(tab, 7), joined_y)
   expect are_bright(tab, arrows) == [true, true, false]
-  expect are_bright(tab, towns, shift: 10.0) == [false, true, false]
+  expect are_bright(tab, map_sites, shift: 10.0) == [false, true, false]
 }
