@@ -29,3 +29,20 @@ test "the word in means inches only at the end of a name" {
   expect unit_in("Rain (in)", :rain) == :inches
   expect unit_in("Rain in town", :rain) is none
 }
+
+test "each way of spelling a unit is known" {
+  spellings: List<(Measure, Unit, Text)> = [
+    (:warmth, :celsius, "°C degC Celsius"),
+    (:warmth, :fahrenheit, "°F degF Fahrenheit"),
+    (:wind, :kilometers_an_hour, "km/h kmh kph"),
+    (:wind, :miles_an_hour, "mph mp/h"),
+    (:wind, :meters_a_second, "m/s ms mps"),
+    (:wind, :knots, "kn kt kts knots"),
+    (:rain, :millimeters, "mm mm/day millimeters millimetres"),
+    (:rain, :centimeters, "cm centimeters centimetres"),
+    (:rain, :inches, "in inch inches"),
+  ]
+  for (measure, unit, words) in spellings {
+    for word in words.words() { expect unit_in("{measure.name} ({word})", measure) == unit }
+  }
+}

@@ -72,6 +72,21 @@ test "she chooses the year, and the units of unlabeled columns" {
   expect headline(tab) == "1 perfect day out of 1"
 }
 
+test "switching the sliders' units doesn't change what her pasted numbers mean" {
+  tab = open_three_towns()
+  tab.click("°F")
+  expect headline(tab) == "9 perfect days out of 10"
+  tab.reload()
+  expect headline(tab) == "9 perfect days out of 10"
+}
+
+test "a header with no rows can't be used" {
+  tab = open_tab("/")
+  paste(tab, "town,date,warmth,wind,rain")
+  expect tab.is_visible("There are no rows of weather yet.")
+  expect tab.is_disabled("Chase this weather")
+}
+
 test "her towns can be used even if the browser has no room to keep them" {
   tab = open_tab("/")
   tab.set_storage_full(true)
