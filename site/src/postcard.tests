@@ -1,5 +1,5 @@
 import test_tabs { BrowserTab, css, wait }
-import ./driver { day_x, joined_y, open_three_towns, town_y }
+import ./driver { day_x, joined_y, open_table, open_three_towns, town_y }
 
 with test_tabs
 
@@ -14,6 +14,16 @@ test "pointing at a day gives its readings, and what spoils it" {
   tab.click("°F")
   expect lines(tab)
     == ["Birch Jan 1", "71.6 °F Warmth: just right", "6.21 mph Wind: just right", "— Rain: missing"]
+}
+
+test "each way of missing a range has its own words" {
+  tab = open_table("town,date,warmth,wind,rain\nAsh,2026-10-09,29,19,1.5")
+  tab.click("Kite flying")
+  tab.press_in(css("#ribbons"), "down")
+  expect lines(tab)
+    == ["Ash Oct 9", "29 °C Warmth: too hot", "19 km/h Wind: too still", "1.5 mm Rain: too wet"]
+  tab.click("Rainy read")
+  expect tab.texts(css(".postcard .spoiler")) == ["29 °C Warmth: too hot", "1.5 mm Rain: too dry"]
 }
 
 test "the joined ribbon tells of whichever town the route is in" {

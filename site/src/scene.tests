@@ -1,5 +1,5 @@
 import test_tabs { BrowserTab, TestColor, css, wait }
-import ./driver { day_x, joined_y, open_three_towns, town_y }
+import ./driver { day_x, headline, joined_y, open_table, open_three_towns, town_y }
 
 with test_tabs
 
@@ -50,12 +50,52 @@ test "the thread and the joined ribbon follow the route as the limits change" {
   expect ribbon_at(tab, joined_y) == "C..C.CC.C."
 }
 
+fn welcome_any_weather(tab: BrowserTab) {
+  tab.type("Least warmth", "-10")
+  tab.type("Most warmth", "40")
+  tab.type("Most wind", "50")
+  tab.type("Most rain", "20")
+}
+
+// Opens one town, Ash. Each row is a day of January, and then its warmth, wind and rain.
+fn open_ash(rows: [Str]) -> BrowserTab {
+  open_table("# Ash\ndate,warmth,wind,rain\n" + rows.map(row => "2026-01-{row}").join("\n"))
+}
+
+test "every kind of gap is a hole, and counts for nothing when any weather would do" {
+  tab = open_ash([
+    "1,20,5,0", "2,,5,0", "3,20,NA,0", "4,20,5", "5,-9999,5,0", "6,20,-9999,0", "7,20,99.99,0",
+    "8,20,5,999", "10,20,5,0",
+  ])
+  welcome_any_weather(tab)
+  expect headline(tab) == "2 perfect days out of 10"
+  expect ribbon_at(tab, town_y(0)) == "A????????A"
+  expect ribbon_at(tab, joined_y) == "A????????A"
+}
+
+// How far down Ash's ribbon there's paint on a day, from 0 at its top edge to 1 at its bottom.
+fn painted_depths(tab: BrowserTab, day: Int) -> List<F64> {
+  lane = Layout { width: 1000.0, day_count: 10, town_count: 1 }.lane(0)
+  x = day_x(tab, day)
+  [0.1, 0.2, 0.3, 0.4, 0.6, 0.7, 0.8, 0.9].filter(
+    depth => tab.color_at(css("#ribbons"), x, lane.y(x, depth)).a > 0
+  )
+}
+
+test "the warmth line rises with the warmth, and more rain hangs lower" {
+  // These days are holes and there's no route, so nothing else is painted on them.
+  tab = open_ash(["1,0,,", "2,0,,", "3,30,,", "4,30,,", "6,,,0", "8,,,7.5", "10,,,30"])
+  tab.type("Shortest stay", "11")
+  expect painted_depths(tab, 1) == [0.8]
+  expect painted_depths(tab, 2) == [0.2]
+  expect painted_depths(tab, 5) == []
+  expect painted_depths(tab, 7) == [0.1, 0.2]
+  expect painted_depths(tab, 9) == [0.1, 0.2, 0.3, 0.4]
+}
+
 test "missing days stay dark when any weather would do" {
   tab = open_three_towns()
-  for (slider, notch) in [("Least warmth", "-10"), ("Most wind", "50"), ("Most rain", "20")] {
-    tab.type(slider, notch)
-  }
-
+  welcome_any_weather(tab)
   expect ribbon_at(tab, town_y(0)) == "AAAAAAAAAA"
   expect ribbon_at(tab, town_y(1)) == "???????BBB"
 }

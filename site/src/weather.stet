@@ -23,6 +23,8 @@ pub fn Weather.reading(self, measure: Measure) -> Amount? {
 }
 
 pub fn Weather.is_complete(self) -> Bool {
+  claim result == every measure: Measure { @reading(measure) is not none }
+
   @warmth is not none and @wind is not none and @rain is not none
 }
 
