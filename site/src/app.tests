@@ -1,5 +1,6 @@
 import test_tabs { css }
-import ./driver { open_three_towns }
+import ./driver { headline, itinerary_rows, open_table, open_three_towns }
+import ./samples { date }
 
 with test_tabs
 
@@ -15,4 +16,25 @@ test "it fits a phone, with the controls in sight beside the ribbons" {
 test "random use doesn't break it" {
   set_time_limit(180s)
   open_three_towns().run_random_steps(60)
+}
+
+test "the most towns, the longest year and the most moves get their best route" {
+  set_time_limit(180s)
+
+  // The fine weather moves on every 12 days, which leaves 6 for the last of 31 stays.
+  var text = "town,date,warmth,wind,rain\n"
+  for day, dated in date("2024-01-01").through(date("2024-12-31")) {
+    for town in 0..24 {
+      text += "Town {town},{dated},{if day / 12 % 24 == town { 22 } else { 5 }},10,0\n"
+    }
+  }
+
+  tab = open_table(text)
+  tab.type("Most moves", "30")
+  tab.type("Shortest stay", "6")
+  expect headline(tab) == "366 perfect days out of 366"
+  tab.type("Shortest stay", "7")
+  expect headline(tab) == "365 perfect days out of 366"
+  expect itinerary_rows(tab)[29..]
+    == ["Town 5 Dec 14 – Dec 24 11 of 11", "Town 6 Dec 25 – Dec 31 6 of 7"]
 }
