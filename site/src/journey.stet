@@ -37,6 +37,11 @@ pub fn Journey.town_on(self, day: Int) -> Size? {
     if stay.covers(day) { result == stay.town }
   }
 
+  // Just one stay covers a recorded day, so the first that does is the only one.
+  prove if @plan is not none and 0 <= day < @records.day_count {
+    @stays().count(stay => stay.covers(day)) == 1
+  }
+
   @stays().first_where(stay => stay.covers(day))?.town
 }
 
@@ -46,7 +51,6 @@ pub fn Journey.town_score(self, town: Size) -> Int {
   require town < @records.towns.size
   claim result == @records.towns[town].days.count(weather => @ideal.is_met_by(weather))
 
-  prove @matches.rows[town] == @records.towns[town].days.map(weather => @ideal.is_met_by(weather))
   @matches.count(town, 0, @matches.day_count)
 }
 

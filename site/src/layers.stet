@@ -62,8 +62,6 @@ pub fn all_layers(matches: Matches, limits: Limits) -> List<List<Choice>> {
 
   var layers: List<List<Choice>> = [best_choices([], matches, limits.shortest_stay)]
   for moves in 0..limits.most_moves {
-    invariant every layer in layers { is_bounded(layer, matches) }
-
     layers.push(best_choices(layers[moves], matches, limits.shortest_stay))
   }
 

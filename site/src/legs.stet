@@ -63,10 +63,6 @@ fn leg_of(stay: Stay, journey: Journey) -> Leg {
   claim tells_of(result, stay, journey)
   claim result.perfect_days == route.perfect_days_in(stay, journey.matches)
 
-  prove journey.matches.rows[stay.town][stay.from..stay.to]
-    == journey.records.towns[stay.town].days[stay.from..stay.to].map(
-      weather => journey.ideal.is_met_by(weather)
-    )
   Leg {
     town: journey.town_name(stay.town),
     first_day: journey.records.date(stay.from),

@@ -74,7 +74,6 @@ pub fn Sheet.years(self) -> List<Int> {
 
   dates = @dates()
   (some(first), some(last)) = (dates.min(), dates.max()) else return []
-  prove every date in dates { first.day_number() <= date.day_number() <= last.day_number() }
   if time.days_between(first, last) < longest_year { return [] }
   Set.of(dates.map(date => Int(date.year))).keys().sorted()
 }

@@ -41,6 +41,5 @@ pub fn Records.date(self, day: Int) -> time.Date {
   require 0 <= day < @day_count
   claim time.days_between(@first_date, result) == day
 
-  proof time.date_round_trip_from_day(@first_date.day_number() + day)
   @first_date.plus_days(day) else panic("a recorded day is on the calendar")
 }
