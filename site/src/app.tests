@@ -1,5 +1,5 @@
 import test_tabs { css }
-import ./driver { headline, itinerary_rows, open_table, open_three_towns }
+import ./driver { dawn_x, headline, itinerary_rows, open_table, open_three_towns }
 import ./samples { date }
 
 with test_tabs
@@ -37,4 +37,11 @@ test "the most towns, the longest year and the most moves get their best route" 
   expect headline(tab) == "365 perfect days out of 366"
   expect itinerary_rows(tab)[29..]
     == ["Town 5 Dec 14 – Dec 24 11 of 11", "Town 6 Dec 25 – Dec 31 6 of 7"]
+
+  // The last town's ribbon is on the canvas, and can be read.
+  tab.resize(1280, 2000)
+  (x, y) = (dawn_x(tab, 280, 366) + 1.0, 175.0 + 58.0 * 23.0)
+  expect tab.color_at(css("#ribbons"), x, y).a == 255
+  tab.point_at(css("#ribbons"), x, y)
+  expect tab.texts(css(".postcard .place")) == ["Town 23 Oct 7, a perfect day"]
 }

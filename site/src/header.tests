@@ -17,6 +17,11 @@ test "the right columns are picked from a crowd" {
   ) == "Warmth is “temp_mean” in °C, wind is “highest wind” in km/h, and rain is “rain_sum” in mm."
 }
 
+test "the town's column can have any of its common names" {
+  name = each("Town", "City", "Place", "Name", "Location", "Station")
+  expect Header.read(["date", name, "temp", "wind", "rain"], :metric)?.town == 1
+}
+
 test "a station's name is preferred to its code" {
   expect Header.read(["STATION", "NAME", "DATE", "AWND", "PRCP", "TMAX"], :metric)?.town == 1
 }

@@ -1,5 +1,7 @@
 import test_tabs { BrowserTab, css }
-import ./driver { dawn_x, day_x, joined_y, map_sites, open_three_towns, town_y }
+import ./driver {
+  dawn_x, day_x, joined_y, map_sites, open_table, open_three_towns, table_of, town_y,
+}
 
 // It paints nothing, and the tests read the calls that were made to it.
 type FakeLettering {}
@@ -90,6 +92,18 @@ test "the map names each town above its dot" with test_tabs, Lettering = FakeLet
   size = tab.bounding_box(css("#map")).width
   expect map_sites.flat_map(((x, y)) => near(words, x * size - 12.0, y * size - 15.0, 8.0))
     == ["Ash", "Birch", "Cove"]
+}
+
+test "a crowded map names only the town that she's in"
+    with test_tabs, Lettering = FakeLettering {} {
+  tab = open_table(table_of(List.filled_by(13, town => ("Town {town}", "#".repeat(town + 1)))))
+  words = painted_by(tab, () => tab.type("Most moves", "0"))
+
+  // The other names are beside the ribbons, and under the joined one.
+  on_map = words.filter(
+    word => word.text.starts_with("Town") and word.at.x > 2.0 and word.at.y != caption_y
+  )
+  expect on_map.map(word => word.text) == ["Town 12"]
 }
 
 // Whether anything is painted on a short level line that begins here.

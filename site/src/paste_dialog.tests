@@ -68,6 +68,7 @@ test "she chooses the year, and the units of unlabeled columns" {
   expect tab.value("Year to travel") == "2024"
   tab.type("Year to travel", "2020")
   tab.type("If a column names no unit", "°F, mph, inches")
+  expect tab.texts(css(".verdict p")) == ["1 town, from 2020-05-01 to 2020-05-01."]
   tab.click("Chase this weather")
   expect headline(tab) == "1 perfect day out of 1"
 }

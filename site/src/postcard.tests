@@ -40,6 +40,8 @@ test "the arrow keys move from day to day and town to town, and stop at the edge
   expect lines(tab)[0] == "Birch Jan 2"
   for key in ["down", "down", "shift+right", "shift+right"] { tab.press(key) }
   expect lines(tab)[0] == "Cove Jan 10"
+  tab.press("shift+left")
+  expect lines(tab)[0] == "Cove Jan 3"
 }
 
 test "a day that the new records don't have is let go" {

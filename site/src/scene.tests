@@ -41,6 +41,17 @@ test "each town's ribbon lights its perfect days, and has holes for its missing 
   expect ribbon_at(tab, town_y(2)) == "C..C.CC.C."
 }
 
+test "a flower opens on each perfect day, and on no other" {
+  // Without a route there's no thread, so on Ash's blue ribbon only a flower has much red in it.
+  tab = open_three_towns()
+  tab.type("Shortest stay", "11")
+  ys = List.filled_by(11, step => town_y(0) - 25.0 + 5.0 * F64(step))
+  for day, mark in "###...#...".bytes {
+    x = day_x(tab, day)
+    expect ys.any(y => tab.color_at(css("#ribbons"), x, y).r > 145) == (mark == '#')
+  }
+}
+
 test "the thread and the joined ribbon follow the route as the limits change" {
   tab = open_three_towns()
   expect threaded_towns(tab) == "AAACCCCBBB"
