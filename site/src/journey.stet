@@ -27,6 +27,8 @@ pub fn Journey.new(records: Records, ideal: Ideal, limits: Limits) -> Journey {
 
 // This is empty if there's no route.
 pub fn Journey.stays(self) -> [Stay] {
+  claim if @plan is some(plan) { result == plan.stays } else { result.is_empty() }
+
   if @plan is some(plan) { plan.stays } else { [] }
 }
 
