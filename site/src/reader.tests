@@ -1,6 +1,6 @@
 import random
 import ./samples { date }
-import ./weather { Records }
+import ./weather { Records, Town }
 
 const heading = "town,date,warmth,wind,rain\n"
 
@@ -89,6 +89,28 @@ test "a row that begins with #N/A has a missing reading, and doesn't begin a new
   expect records.towns.map(town => town.name) == ["Oslo"]
   expect records.towns[0].days
     == [Weather { wind: 1, rain: 0 }, Weather { warmth: 21, wind: 2, rain: 0 }]
+}
+
+test "a row that begins with a spreadsheet's error is refused, and doesn't begin a new town" {
+  error = each("#DIV/0!", "#VALUE!", "#REF!", "#WERT!", "####")
+  expect problem_in("# Oslo\ntemp,wind,rain,date\n{error},1,0,2026-01-01\n21,2,0,2026-01-02")
+    == "3: “{error}” should be a number for warmth, or left blank."
+  expect problem_in("# Oslo\ndate,temp,wind,rain\n#REF!,,,\n2026-01-02,21,2,0")
+    == "3: “#REF!” should be a date such as 2026-03-09."
+}
+
+test "a town's name or a header may begin with #" {
+  expect records_in(heading + "#1 Beach,2026-01-01,21,1,0\nOslo,2026-01-01,2,1,0").towns.size == 2
+  expect records_in("#," + heading + "1,Oslo,2026-01-01,2,1,0").towns[0].name == "Oslo"
+  text = "# Oslo\ndate,temp,wind,rain\n# Bath\n# date,rain,wind,temp\n2026-01-01,21,1,0"
+  expect records_in(text).towns
+    == [Town { name: "Bath", days: [Weather { warmth: 0, wind: 1, rain: 21 }] }]
+}
+
+test "a title may have commas or numbers, and needs no space before a plain name" {
+  title = each("#Lisbon", "#Portland, OR", "# Lisbon, 2025", "# 38.7,-9.1", "# Westward Ho!")
+  records = records_in("date,temp,wind,rain\n{title}\n2026-01-01,21,1,0")
+  expect records.towns[0].name == title.replace("#", "").trim()
 }
 
 type Place = oslo | bath | kyoto
