@@ -169,3 +169,36 @@ test "however a table is laid out, each reading reaches its own town, day and me
     }
   }
 }
+
+// What comes of a table, which is its records or else the line that's refused.
+fn outcome_of(rows: [List<Text>], separator: Str) -> (Records?, Int?) {
+  text = "# Oslo\n" + rows.map(row => row.join(separator)).join("\n")
+  reading = read(text, :metric) catch problem { return (none, problem.line) }
+  (reading.sheet.records(none), none)
+}
+
+test "whatever a cell holds, it means the same in the first column as in any other" (
+  drawn: Text,
+  has_hash: Bool,
+  has_town_column: Bool,
+  seed: u32,
+) {
+  var rng = random.new(seed)
+  var rows: List<List<Text>> = [
+    ["warmth", "wind", "rain", "date", if has_town_column { "town" } else { "remark" }],
+    ["1", "2", "3", "2026-01-01", "Bath"],
+    ["4", "5", "6", "2026-01-02", "Bath"],
+    ["7", "8", "9", "2026-01-03", "Bath"],
+  ]
+
+  // The cell is one word, since "# Bath" is a title by definition.
+  var word: Text = if has_hash { "#" } else { "" }
+  for char in drawn.chars {
+    if char is not ',' | ';' | '"' | '\u{0}'..=' ' { word.push_char(char) }
+  }
+
+  (column, separator) = (rng.below(5), [",", ";", "\t"][rng.below(3)])
+  rows[1 + rng.below(3)][column] = word
+  for edit row in rows { row.swap(0, column) }
+  expect outcome_of(rows, separator) == outcome_of(rows.map(row => row.reversed()), separator)
+}
