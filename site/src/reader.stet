@@ -33,17 +33,25 @@ pub fn read(text: Str, system: System) -> Reading fails Problem {
   var reader = Reader { system }
   for index, line in text.lines() {
     reader.line = index + 1
-    if title_in(line) is some(title) { reader.begin_town(title) } else { reader.read_line(line) }
+    if reader.is_title(line.trim()) { reader.begin_town(line) } else { reader.read_line(line) }
   }
 
   reader.raise_doubt()
   Reading { sheet: reader.sheet, notes: reader.notes }
 }
 
-// A row may begin with #N/A, which is a spreadsheet's missing reading and not a title.
-fn title_in(line: Str) -> Str? {
-  title = try line.trim().strip_prefix("#")
-  if title.lower_ascii().starts_with("n/a") { none } else { title }
+const spreadsheet_errors: List<Text> = [
+  "#N/A", "#DIV/0!", "#VALUE!", "#REF!", "#NUM!", "#NAME?", "#NULL!",
+]
+
+// A header may begin with # too, and so may a row, though not with a space after it.
+fn Reader.is_title(self, line: Str) -> Bool {
+  if not line.starts_with("#") { return false }
+  if Header.read(split(line, csv.guess_separator(line)), @system) is not none { return false }
+  if line.starts_with("# ") { return true }
+  row = split(line, @separator)
+  not spreadsheet_errors.has(row[0].upper_ascii())
+    and not row[1..].any(cell => cell.bytes.any(byte => byte.is_digit()))
 }
 
 fn Reader.problem(self, message: Str) -> Problem { Problem { line: @line, message } }
