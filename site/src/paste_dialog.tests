@@ -107,3 +107,16 @@ test "the example is the continent's own weather, and never replaces her text" {
   tab.click("Chase this weather")
   expect tab.texts(css(".map h2")) == ["Your towns"] and headline(tab) == invented
 }
+
+test "if her saved towns can no longer be read, she's told, and can forget them" {
+  tab = open_three_towns()
+  expect tab.texts(role(:alert)) == []
+  tab.store(:local, "pasted", `{"text": "date,temp,wind,rain\n# Oslo\n2026-01-01,mild,2,3"}`)
+  tab.reload()
+  expect tab.texts(role(:alert)) == ["Your towns can’t be read. “Paste your weather” shows why."]
+  tab.click("Paste your weather")
+  expect tab.is_visible("Line 3: “mild” should be a number for warmth, or left blank.")
+  tab.type("Daily weather", "")
+  tab.click("Forget my towns")
+  expect tab.texts(role(:alert)) == []
+}
