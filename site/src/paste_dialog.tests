@@ -1,3 +1,4 @@
+import json
 import test_tabs { css, open_tab, role }
 import ./driver { headline, open_three_towns, paste, table_of, three_towns }
 
@@ -119,4 +120,17 @@ test "if her saved towns can no longer be read, she's told, and can forget them"
   tab.type("Daily weather", "")
   tab.click("Forget my towns")
   expect tab.texts(role(:alert)) == []
+}
+
+test "whatever text was saved, she sees either her towns or that they can't be read" {
+  set_time_limit(120s)
+  tab = open_three_towns()
+  lines = table_of([("Ash", "##")]).lines()
+  for kept in 1..8 {
+    text = [0, 1, 2].filter(at => (kept >> at) % 2 == 1).map(at => "{lines[at]}\n").join("")
+    tab.store(:local, "pasted", json.encode(Pasted { text }))
+    is_usable = kept % 2 == 1 and kept > 1
+    expect (tab.texts(css(".map h2")) == ["Your towns"]) == is_usable
+    expect tab.count(role(:alert)) == Int(not is_usable)
+  }
 }
