@@ -79,7 +79,7 @@ view PasteForm(edit draft: Pasted, on.accept, on.close) {
         "Fill in an example"
       </button>
       <button type="button" class="ghost" on.click={on.close()}>"Close"</button>
-      if @preview is :blank and state.pasted_world is not none {
+      if @preview is :blank and state.has_pasted {
         <button class="danger">"Forget my towns"</button>
       } else {
         <button class="primary" disabled={@preview is not :ready(_)}>"Chase this weather"</button>

@@ -17,6 +17,7 @@ pub live wishes: Wishes = @saved_wishes.value
 pub live pasted: Pasted = @saved_pasted.value
 pub live invented_world = continent.invent(@saved_seed.value)
 pub live pasted_world = @pasted.world()
+pub live has_pasted = not @pasted.text.is_blank()
 pub live shows_pasted = @wants_pasted.value and @pasted_world is not none
 
 pub live shown_world: World = if @shows_pasted and @pasted_world is some(own) {
