@@ -202,3 +202,9 @@ test "whatever a cell holds, it means the same in the first column as in any oth
   for edit row in rows { row.swap(0, column) }
   expect outcome_of(rows, separator) == outcome_of(rows.map(row => row.reversed()), separator)
 }
+
+test "a row that's separated unlike its header is refused, and isn't a day with no readings" {
+  row = each("2026-01-02 22 9 1", "2026-01-02 00:00;22;9;1", "2026-01-02T00:00\t22\t9\t1")
+  expect problem_in("# Oslo\ndate,temp,wind,rain\n2026-01-01,22,9,1\n{row}")
+    .starts_with("4: This doesn’t split into the header’s columns.")
+}
