@@ -208,3 +208,16 @@ test "a row that's separated unlike its header is refused, and isn't a day with 
   expect problem_in("# Oslo\ndate,temp,wind,rain\n2026-01-01,22,9,1\n{row}")
     .starts_with("4: This doesn’t split into the header’s columns.")
 }
+
+test "however a row and its date are written, its readings are all read or else it's refused" {
+  separator = each(",", ";", "\t")
+  stray = each(",", ";", "\t", "|", " ", ", ")
+  time = each("", " 00:00", "T12:00:00Z", " 00:00:00 +0000 UTC", " 9:00 AM", " Fri")
+  heads: List<Text> = ["date", "temp", "wind", "rain"]
+  cells: List<Text> = ["2026-01-02{time}", each("22", "-22"), "9", "1"]
+  text = "# Oslo\n{heads.join(separator)}\n{cells.join(stray)}"
+  if stray == separator or problem_in(text) == "none" {
+    expect records_in(text).towns[0].days
+      == [Weather { warmth: if cells[1] == "22" { 22 } else { -22 }, wind: 9, rain: 1 }]
+  }
+}
