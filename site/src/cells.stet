@@ -7,6 +7,7 @@ import ./weather { Amount, Measure }
 // such as 3/9/2026 means different days in different countries, so it isn't guessed at.
 pub fn read_date(cell: Str) -> Date? {
   text = cell.cut(' ').0.cut('T').0
+  if not could_be_time(cell[text.size..]) { return none }
   if text.size == 8 and text.parse_digits(10) is some(digits) {
     return Date.of(digits / 10_000, digits / 100 % 100, digits % 100)
   }
@@ -16,6 +17,12 @@ pub fn read_date(cell: Str) -> Date? {
   (year, day) = if text.has('.') and last.size == 4 { (last, first) } else { (first, last) }
   if year.size != 4 { return none }
   Date.of(try year.parse_digits(10), try month.parse_digits(10), try day.parse_digits(10))
+}
+
+// A separator or a second number would mean that the rest of the row has run into its date's cell.
+fn could_be_time(text: Str) -> Bool {
+  text.bytes.find_in(ascii_set(",;|\t")) is none
+    and text.words().list().count(word => word[0].is_digit()) <= 1
 }
 
 pub type Cell = reading(Amount) | missing | unreadable
