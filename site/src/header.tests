@@ -51,3 +51,17 @@ test "each way of spelling a unit is known" {
     for word in words.words() { expect unit_in("{measure.name} ({word})", measure) == unit }
   }
 }
+
+test "a column about something else isn't taken for a measure" {
+  expect described("date,humidity high,wet_bulb_temp_max,temp,wind (°),wind speed,rain (%),rain")
+    == "Warmth is “temp” in °C, wind is “wind speed” in km/h, and rain is “rain” in mm."
+  expect described("date,temp,wind_deg,wind_speed,rain max hourly,rain total")
+    == "Warmth is “temp” in °C, wind is “wind_speed” in km/h, and rain is “rain total” in mm."
+  expect described("date,humidity high,wind,rain") is none
+}
+
+test "a column about something else isn't taken for the town" {
+  name = each("station pressure", "Rain in town", "day name")
+  expect Header.read(["date", "temp", "wind", "rain", name], :metric).map(it => it.town is none)
+    == true
+}
