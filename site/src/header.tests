@@ -65,3 +65,56 @@ test "a column about something else isn't taken for the town" {
   expect Header.read(["date", "temp", "wind", "rain", name], :metric).map(it => it.town is none)
     == true
 }
+
+// Columns that a weather service may put beside the ones that are wanted.
+const bystanders: List<Text> = [
+  "humidity",
+  "pressure",
+  "station pressure",
+  "station elevation",
+  "cloud cover",
+  "tide",
+  "UV index",
+  "dew point temperature",
+  "wet_bulb_temperature_2m",
+  "soil_temperature",
+  "sea temp",
+  "Water Temp (°C)",
+  "apparent_temperature",
+  "record temp",
+  "wind chill",
+  "wind direction",
+  "wind_deg",
+  "Wind (°)",
+  "wind gust",
+  "wind run",
+  "Rain (%)",
+  "rain chance",
+  "rain rate",
+  "precipitation_hours",
+  "rain days",
+  "day name",
+  "month name",
+  "country name",
+]
+
+test "no bystander changes which columns are read, wherever it stands" {
+  wanted: List<Text> = each(
+    ["location", "day", "temp", "wind", "rain"],
+    ["Town", "Date", "Daily high (°F)", "Wind speed (mph)", "Total rain (in)"],
+    ["station", "time", "temperature_2m_mean (°C)", "wind_speed_10m_max", "precipitation_sum"],
+    ["NAME", "DATE", "Dry bulb temp", "AWND", "PRCP"],
+  )
+  for bystander in bystanders {
+    for name in [bystander, "{bystander} high", "Max {bystander}", "{bystander}_min"] {
+      for at in 0..=wanted.size {
+        cells = wanted[..at] + [name] + wanted[at..]
+        header = Header.read(cells, :metric) else panic("it has every column")
+        town = header.town else panic("it has a town column")
+        expect [town, header.date, header.warmth.at, header.wind.at, header.rain.at].map(
+          column => cells[column]
+        ) == wanted
+      }
+    }
+  }
+}
