@@ -46,15 +46,27 @@ fn find_date(cells: [Text]) -> Size? { find_named(cells, ["date", "datetime", "t
 // Earlier words are preferred to later ones.
 fn find_named(cells: [Text], words: [Str]) -> Size? {
   for word in words {
-    if cells.find_where(cell => words_of(cell).has(word)) is some(at) { return at }
+    if cells.find_where(cell => is_named(cell, word)) is some(at) { return at }
   }
 
   none
 }
 
+fn is_named(name: Str, word: Str) -> Bool {
+  has_word(name, word) and not has_word(name, foils(word)) and measure_named(name) is none
+}
+
+// Beside one of these, a word such as "name" or "station" means neither the town nor the date.
+table foils(word: Str) -> Str {
+  "day"                   => "name week year"
+  "name"                  => "day weekday month country state region"
+  "station" or "location" => "pressure elevation altitude latitude longitude"
+  else                    => ""
+}
+
 // A column for the measure has a word that begins with one of these.
 table stems(measure: Measure) -> Str {
-  :warmth => "warmth temp tmax maxtemp tavg tmean high"
+  :warmth => "warmth temp tmax maxtemp tavg tmean"
   :wind   => "wind wspd awnd"
   :rain   => "rain precip prcp"
 }
@@ -62,27 +74,50 @@ table stems(measure: Measure) -> Str {
 // These mark a column that's about a measure but isn't the measure, such as the wind's direction.
 const decoy_stems = "dir winddir bearing chill windchill prob precipprob chance hours attributes"
 
+// These do the same for just one measure, and only as whole words.
+table decoy_words(measure: Measure) -> Str {
+  :warmth => "dew dewpoint wet wetbulb soil sea water record"
+  :wind   => "deg degrees run"
+  :rain   => "days"
+}
+
+fn has_word(name: Str, wanted: Str) -> Bool { wanted.words().any(word => words_of(name).has(word)) }
+
 fn has_stem(name: Str, wanted: Str) -> Bool {
   words_of(name).any(word => wanted.words().any(stem => word.starts_with(stem)))
 }
 
 // The day's high is what she'd feel, so it's preferred to an average, and that to a low or a gust.
-fn preference(name: Str) -> Int {
+// Rain is wanted as the day's total, and not at its heaviest.
+fn preference(name: Str, measure: Measure) -> Int {
+  if measure == :rain { return Int(has_stem(name, "min max low high rate")) }
   if has_stem(name, "min tempmin low gust windgust apparent feels") { return 2 }
   if has_stem(name, "max tmax tempmax high") { 0 } else { 1 }
 }
 
-// Warmth is tried last, since "highest wind" isn't about it.
 fn measure_named(name: Str) -> Measure? {
-  if has_stem(name, decoy_stems) { return none }
-  [Measure.rain, Measure.wind, Measure.warmth].first_where(
+  if has_stem(name, decoy_stems) or name.has('%') { return none }
+  if is_just_high(name) { return :warmth }
+  measure = try [Measure.rain, Measure.wind, Measure.warmth].first_where(
     measure => has_stem(name, stems(measure))
   )
+  is_angle = measure == :wind and name.contains("°")
+  if is_angle or has_word(name, decoy_words(measure)) { none } else { measure }
+}
+
+// "Daily high (°F)" is the warmth, but "humidity high" isn't.
+fn is_just_high(name: Str) -> Bool {
+  has_stem(name, "high")
+    and words_of(name).all(
+      word => has_stem(word, "high daily day deg")
+        or word == "in"
+        or unit_named(:warmth, word) is not none
+    )
 }
 
 fn find_column(cells: [Text], measure: Measure, system: System) -> Column? {
   candidates = cells.filter(cell => measure_named(cell) == measure)
-  name = try candidates.min_by(cell => preference(cell))
+  name = try candidates.min_by(cell => preference(cell, measure))
   Column {
     at: try cells.find(name),
     name,
