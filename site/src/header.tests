@@ -118,3 +118,8 @@ test "no bystander changes which columns are read, wherever it stands" {
     }
   }
 }
+
+test "a unit isn't overlooked for the way that it's written" {
+  expect described("date,TempHighF,wind (m/sec),rain (in/day)")
+    == "Warmth is “TempHighF” in °F, wind is “wind (m/sec)” in m/s, and rain is “rain (in/day)” in in."
+}

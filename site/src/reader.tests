@@ -221,3 +221,11 @@ test "however a row and its date are written, its readings are all read or else 
       == [Weather { warmth: if cells[1] == "22" { 22 } else { -22 }, wind: 9, rain: 1 }]
   }
 }
+
+test "a column in a unit that can't be converted is refused, unless another will do" {
+  expect problem_in("town,date,temp,Wind (Beaufort),rain\nOslo,2026-01-01,20,9,0")
+    == "1: “Wind (Beaufort)” is in a unit that this page can’t convert."
+  expect records_in(
+    "town,date,temp,wind (bft),wind (km/h),rain\nOslo,2026-01-01,20,9,80,0"
+  ).towns[0].days[0].wind == 80
+}
