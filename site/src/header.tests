@@ -123,3 +123,33 @@ test "a unit isn't overlooked for the way that it's written" {
   expect described("date,TempHighF,wind (m/sec),rain (in/day)")
     == "Warmth is “TempHighF” in °F, wind is “wind (m/sec)” in m/s, and rain is “rain (in/day)” in in."
 }
+
+test "a named unit is the one that's used, however the name is put together" {
+  system = each(System.metric, System.imperial)
+  spellings: List<(Measure, Unit, Text)> = [
+    (:warmth, :celsius, "C,℃,deg C"),
+    (:warmth, :fahrenheit, "F,℉,degrees Fahrenheit"),
+    (:wind, :kilometers_an_hour, "Kmph,km/hr,km_h,km h-1,kilometres per hour,kilometers/hour"),
+    (:wind, :miles_an_hour, "MPH,mi/h,miles per hour,miles/hr"),
+    (:wind, :meters_a_second, "m/sec,m s-1,m_s,meters per second,metres/second"),
+    (:wind, :knots, "Knot,KTS"),
+    (:rain, :millimeters, "MM,mm/d,mm per day"),
+    (:rain, :centimeters, "Cm,cm/day"),
+    (:rain, :inches, "In,ins,in/day,in per day,inches/day,Inches"),
+  ]
+  for (measure, unit, names) in spellings {
+    for name in names.split(',') {
+      title = measure.label
+      capitalized = "{name.first_bytes(1).upper_ascii()}{name[name.first_bytes(1).size..]}"
+      for column in [
+        "{title} ({name})",
+        "{title}_{name}",
+        "{title} in {name}",
+        "{title} [{name}] daily",
+        "{title}Avg{capitalized}",
+      ] {
+        expect find_column([column], measure, system)?.unit == unit
+      }
+    }
+  }
+}
