@@ -25,6 +25,14 @@ pub fn lacking_measure(cells: [Text]) -> Measure? {
   if lacking.size == 1 and find_date(cells) is not none { lacking[0] } else { none }
 }
 
+// The name of a column that's needed, but is in a unit that can't be converted.
+pub fn Header.strange_column(self) -> Str? {
+  if has_strange_unit(@warmth.name, :warmth) { return @warmth.name }
+  if has_strange_unit(@wind.name, :wind) { return @wind.name }
+  if has_strange_unit(@rain.name, :rain) { return @rain.name }
+  none
+}
+
 pub fn Header.describe(self) -> Text {
   "Warmth is {@warmth.describe()}, wind is {@wind.describe()}, and rain is {@rain.describe()}."
 }
@@ -117,7 +125,7 @@ fn is_just_high(name: Str) -> Bool {
 
 fn find_column(cells: [Text], measure: Measure, system: System) -> Column? {
   candidates = cells.filter(cell => measure_named(cell) == measure)
-  name = try candidates.min_by(cell => preference(cell, measure))
+  name = try candidates.min_by(cell => (has_strange_unit(cell, measure), preference(cell, measure)))
   Column {
     at: try cells.find(name),
     name,
@@ -125,22 +133,64 @@ fn find_column(cells: [Text], measure: Measure, system: System) -> Column? {
   }
 }
 
-// "Rain (in)" is in inches, but "Rain in town" isn't.
+// "WindMax (km/h)" has the words wind, max, km, per and h.
+fn unit_words(name: Str) -> List<Text> {
+  var spaced = "", follows_lower = false
+  for char in name.replace("℃", " c").replace("℉", " f").replace("/", " per ").chars {
+    if follows_lower and char is 'A'..='Z' { spaced.push(' ') }
+    spaced.push_char(char)
+    follows_lower = char is 'a'..='z'
+  }
+
+  words_of(spaced)
+}
+
+// If a name has several units, the last one counts.
 fn unit_in(name: Str, measure: Measure) -> Unit? {
-  words = words_of(name)
-  if measure == :rain and words.last() == "in" { return :inches }
-  words.filter_map(word => unit_named(measure, word)).last()
+  if measure == :rain and is_in_inches(name) { return :inches }
+  words = unit_words(name).filter(word => word != "per")
+  for at, word in reverse words {
+    if unit_named(measure, word) is some(unit) { return unit }
+    if measure == :wind and at > 0 and speed_named(words[at - 1], word) is some(unit) {
+      return unit
+    }
+  }
+
+  none
+}
+
+// "Rain (in)" and "rain_in/day" are in inches, but "Rain in town" isn't.
+fn is_in_inches(name: Str) -> Bool {
+  (phrase, lower) = (unit_words(name).join(" "), name.lower_ascii())
+  phrase.ends_with(" in")
+    or phrase.contains(" in per ")
+    or lower.contains("(in)")
+    or lower.contains("[in]")
 }
 
 table unit_named(measure: Measure, word: Str) -> Unit? {
   :warmth | "c" or "degc" or "celsius"             => :celsius
   :warmth | "f" or "degf" or "fahrenheit"          => :fahrenheit
-  :wind   | "km/h" or "kmh" or "kph"               => :kilometers_an_hour
-  :wind   | "mph" or "mp/h"                        => :miles_an_hour
-  :wind   | "m/s" or "ms" or "mps"                 => :meters_a_second
-  :wind   | "kn" or "kt" or "kts" or "knots"       => :knots
-  :rain   | "mm" or "mm/day" or "millimeters" or "millimetres" => :millimeters
+  :wind   | "kmh" or "kph" or "kmph"               => :kilometers_an_hour
+  :wind   | "mph"                                  => :miles_an_hour
+  :wind   | "ms" or "mps"                          => :meters_a_second
+  :wind   | "kn" or "kt" or "kts" or "knot" or "knots" => :knots
+  :rain   | "mm" or "millimeters" or "millimetres" => :millimeters
   :rain   | "cm" or "centimeters" or "centimetres" => :centimeters
-  :rain   | "inch" or "inches"                     => :inches
+  :rain   | "ins" or "inch" or "inches"            => :inches
   _       | _                                      => none
+}
+
+table speed_named(distance: Str, time: Str) -> Unit? {
+  "km" or "kilometers" or "kilometres" | "h" or "hr" or "hour"    => :kilometers_an_hour
+  "mi" or "mp" or "miles"              | "h" or "hr" or "hour"    => :miles_an_hour
+  "m" or "meters" or "metres"          | "s" or "sec" or "second" => :meters_a_second
+  _                                    | _                        => none
+}
+
+// The numbers in such a column would be far out if they were read in any unit that's known.
+fn has_strange_unit(name: Str, measure: Measure) -> Bool {
+  name.contains("0.1")
+    or has_word(name, "tenths")
+    or (unit_in(name, measure) is none and has_word(name, "k kelvin beaufort bft force"))
 }

@@ -102,6 +102,10 @@ fn Reader.read_header(edit self, line: Str) -> Bool {
   }
 
   header = Header.read(names, @system) else return false
+  if header.strange_column() is some(name) {
+    fail @problem("“{name}” is in a unit that this page can’t convert.")
+  }
+
   @note(header.describe())
   if @doubt.take() is some(doubt) {
     @note("Skipped the text from line {doubt.line} down to the header on line {@line}.")
