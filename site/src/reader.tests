@@ -229,3 +229,15 @@ test "a column in a unit that can't be converted is refused, unless another will
     "town,date,temp,wind (bft),wind (km/h),rain\nOslo,2026-01-01,20,9,80,0"
   ).towns[0].days[0].wind == 80
 }
+
+test "a good table isn't refused for its spaces, commas or line endings" {
+  text = each(
+    "date, town, temp, wind, rain\n2026-01-01, \"Bath, UK\", 22, 9, 1",
+    "town\tdate\tTemp, max, °C\tWind, mean, km/h\tRain, sum, mm\nBath, UK\t2026-01-01\t22\t9\t1",
+    "town;date;temp;wind;rain\rBath, UK;2026-01-01;22;9;1\r",
+    "Town/City;Date/Time;temp;wind;rain\nBath, UK;2026-01-01;22;9;1",
+  )
+  expect problem_in(text) == "none"
+  expect records_in(text).towns
+    == [Town { name: "Bath, UK", days: [Weather { warmth: 22, wind: 9, rain: 1 }] }]
+}
