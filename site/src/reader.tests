@@ -241,3 +241,22 @@ test "a good table isn't refused for its spaces, commas or line endings" {
   expect records_in(text).towns
     == [Town { name: "Bath, UK", days: [Weather { warmth: 22, wind: 9, rain: 1 }] }]
 }
+
+test "a table means the same in every dialect of CSV" {
+  (separator, ending) = (each(",", ", ", ";", "; ", "\t", "|"), each("\n", "\r\n", "\r"))
+  (quotes_all, detail) = (each(false, true), each("", ", daily", ", daily, at the airport", "/x"))
+  rows: List<List<Text>> = [
+    ["date", "temp", "town", "wind", "rain"].map(name => "{name}{detail}"),
+    ["2026-01-01", "22,5", "Bath, UK", "9", ""],
+  ]
+  lines = rows.map(
+    row => row
+      .map(cell => {
+        if quotes_all or cell.has(separator[0]) { "\"{cell}\"" } else { "{cell}" }
+      })
+      .join(separator)
+  )
+  expect problem_in(lines.join(ending)) == "none"
+  expect records_in(lines.join(ending)).towns
+    == [Town { name: "Bath, UK", days: [Weather { warmth: 22.5, wind: 9 }] }]
+}
