@@ -39,11 +39,11 @@ pub fn Header.describe(self) -> Text {
 
 fn Column.describe(self) -> Text { "“{@name}” in {@unit.symbol}" }
 
-// "Wind_speed (km/h)" has the words wind, speed and km/h.
+// "Wind_speed (km/h)" has the words wind, speed, km and h.
 fn words_of(name: Str) -> List<Text> {
   var spaced = ""
   for char in name.lower_ascii().chars {
-    spaced.push_char(if char is 'a'..='z' | '/' { char } else { ' ' })
+    spaced.push_char(if char is 'a'..='z' { char } else { ' ' })
   }
 
   spaced.words().map(word => "{word}")

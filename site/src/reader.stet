@@ -31,7 +31,7 @@ type Reader {
 // A column that doesn't name its unit is taken to be in `system`.
 pub fn read(text: Str, system: System) -> Reading fails Problem {
   var reader = Reader { system }
-  for index, line in text.lines() {
+  for index, line in text.replace("\r\n", "\n").replace("\r", "\n").lines() {
     reader.line = index + 1
     if reader.is_title(line.trim()) { reader.begin_town(line) } else { reader.read_line(line) }
   }
@@ -47,7 +47,7 @@ const spreadsheet_errors: List<Text> = [
 // A header may begin with # too, and so may a row, though not with a space after it.
 fn Reader.is_title(self, line: Str) -> Bool {
   if not line.starts_with("#") { return false }
-  if Header.read(split(line, csv.guess_separator(line)), @system) is not none { return false }
+  if @header_separator(line) is not none { return false }
   if line.starts_with("# ") { return true }
   row = split(line, @separator)
   not spreadsheet_errors.has(row[0].upper_ascii())
@@ -93,9 +93,22 @@ fn Reader.complaint(self, row: [Text]) -> Text {
   "“{cell_at(row, header.date).first_bytes(40)}” should be a date such as 2026-03-09."
 }
 
+const separators: List<csv.Separator> = [',', ';', '\t', '|']
+
+// The separator that makes the line a header, if any does. A column's name may well have commas in
+// it, but seldom has another separator.
+fn Reader.header_separator(self, line: Str) -> csv.Separator? {
+  separators
+    .filter(separator => Header.read(split(line, separator), @system) is not none)
+    .min_by(
+      separator => split(line, separator)
+        .count(name => name.bytes.find_in(ascii_set(";\t|")) is not none)
+    )
+}
+
 // Returns false if the line isn't a header.
 fn Reader.read_header(edit self, line: Str) -> Bool {
-  separator = csv.guess_separator(line)
+  separator = @header_separator(line) else csv.guess_separator(line)
   names = split(line, separator)
   if lacking_measure(names) is some(measure) {
     fail @problem("This header has no column for {measure.name}.")
@@ -153,7 +166,8 @@ fn Reader.reading(self, row: [Text], column: Column, measure: Measure) -> Amount
 
 // A line whose quotes don't pair up is left as one cell.
 fn split(line: Str, separator: csv.Separator) -> List<Text> {
-  rows = csv.rows(line, separator) catch _ { return [line] }
+  strict = csv.repair(line, separator, csv.Leniency { trim_around_quotes: true })
+  rows = csv.rows(strict, separator) catch _ { return [line] }
   rows.flat_map(row => row.map(cell => "{unicode.trim(cell)}"))
 }
 
