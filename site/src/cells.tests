@@ -85,3 +85,9 @@ test read_cell {
   "200", :rain, :centimeters         => :reading(2000)
   "200.1", :rain, :centimeters       => :missing
 }
+
+test "a longer run of nines is a code too" {
+  expect read_cell("99,999", :wind, :kilometers_an_hour) == :missing
+  expect read_cell("-99,999", :warmth, :fahrenheit) == :missing
+  expect read_cell("999.99", :rain, :millimeters) == :missing
+}
