@@ -91,3 +91,18 @@ test "a longer run of nines is a code too" {
   expect read_cell("-99,999", :warmth, :fahrenheit) == :missing
   expect read_cell("999.99", :rain, :millimeters) == :missing
 }
+
+test "every run of nines is missing, unless it's short enough to be everyday weather" {
+  (sign, point) = (each("", "-"), each(".", ","))
+  everyday: List<Text> = ["99", "99{point}9"]
+  for whole in 2..=7 {
+    for places in 0..=4 {
+      cell = sign + "9".repeat(whole) + if places == 0 { "" } else { point + "9".repeat(places) }
+      if everyday.has(cell) {
+        expect read_cell(cell, :warmth, :fahrenheit) is :reading(_)
+      } else {
+        for (measure, unit) in every_unit { expect read_cell(cell, measure, unit) == :missing }
+      }
+    }
+  }
+}
