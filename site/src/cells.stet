@@ -31,8 +31,11 @@ const missing_words: List<Text> = [
   "", "-", "--", "—", "?", "m", "na", "n/a", "#n/a", "nan", "null", "missing",
 ]
 
-// Weather stations write numbers like these when they have nothing to report.
-const missing_codes = [-99.0, -99.9, -99.99, 99.99, 999.0, 999.9]
+// A station writes a run of nines when it has nothing to report. But 99 and 99.9 are ordinary as
+// degrees Fahrenheit or millimeters, so they're believed.
+fn is_code(number: F64) -> Bool {
+  (number <= -99.0 or number > 99.9) and "{number}".bytes.all(byte => byte is '9' | '.' | '-')
+}
 
 // A spreadsheet may group a code's thousands, and that comma isn't a decimal one.
 const grouped_codes: List<Text> = ["-9,999", "9,999"]
@@ -61,6 +64,6 @@ pub fn read_cell(cell: Str, measure: Measure, unit: Unit) -> Cell {
   number = text.replace(",", ".").to_float() else return :unreadable
   amount = unit.amount(number) else return :missing
   (least, most) = possible_readings(measure)
-  if missing_codes.has(number) or amount < least or amount > most { return :missing }
+  if is_code(number) or amount < least or amount > most { return :missing }
   :reading(amount)
 }
