@@ -37,3 +37,15 @@ test "the histogram counts each reading that's there" {
   expect (warmth.size, warmth[15], warmth[32], warmth.sum()) == (51, 4, 2, 6)
   expect Dial(:metric, :rain).histogram(records, :rain)[0] == 5
 }
+
+test "a limit that's close to the end of its dial is still a limit in other units" {
+  (metric, imperial) = (Dial(:metric, :rain), Dial(:imperial, :rain))
+  (low, high, expected) = each(
+    (1, 79, "1 mm or more"),
+    (0, 78, "up to 19 mm"),
+    (1, 1, "exactly 1 mm"),
+    (78, 78, "exactly 19 mm"),
+  )
+  expect metric.describe(metric.translate(Span { low: i16(low), high: i16(high) }, imperial))
+    == expected
+}
