@@ -9,7 +9,7 @@ pub data Span { low: i16, high: i16 } where low <= high
 pub Span is Json
 
 // A thumb at its own end of the dial sets no limit, so that no weather is out of reach.
-pub data Dial { unit: Unit, min: i16, max: i16 }
+pub data Dial { unit: Unit, min: i16, max: i16 } where Int(min) + 2 <= max
 
 table ends(system: System, measure: Measure) -> (i16, i16) {
   :metric   | :warmth => (-10, 40)
@@ -51,6 +51,10 @@ pub fn Dial.band(self, span: Span) -> Band {
 
 // The nearest that this dial can come to a span on another.
 pub fn Dial.translate(self, span: Span, from: Dial) -> Span {
+  // She never loses a limit by switching units, and never gains one.
+  claim (result.low > @min) == (span.low > from.min)
+  claim (result.high < @max) == (span.high < from.max)
+
   Span {
     low: @nearest_notch(from.amount_at(span.low)),
     high: @nearest_notch(from.amount_at(span.high)),
