@@ -55,10 +55,16 @@ pub fn Dial.translate(self, span: Span, from: Dial) -> Span {
   claim (result.low > @min) == (span.low > from.min)
   claim (result.high < @max) == (span.high < from.max)
 
-  Span {
-    low: @nearest_notch(from.amount_at(span.low)),
-    high: @nearest_notch(from.amount_at(span.high)),
-  }
+  Span { low: @translate_notch(span.low, from), high: @translate_notch(span.high, from) }
+}
+
+// Only an end goes to an end, since that's where a thumb sets no limit.
+fn Dial.translate_notch(self, notch: i16, from: Dial) -> i16 {
+  claim (result > @min) == (notch > from.min) and (result < @max) == (notch < from.max)
+
+  if notch <= from.min { return @min }
+  if notch >= from.max { return @max }
+  @nearest_notch(from.amount_at(notch)).clamp(@min + 1, @max - 1)
 }
 
 pub fn Dial.describe(self, span: Span) -> Text {

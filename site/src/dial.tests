@@ -49,3 +49,14 @@ test "a limit that's close to the end of its dial is still a limit in other unit
   expect metric.describe(metric.translate(Span { low: i16(low), high: i16(high) }, imperial))
     == expected
 }
+
+test "every imperial span has a metric one" {
+  measure = each(Measure.warmth, Measure.wind, Measure.rain)
+  (metric, imperial) = (Dial(:metric, measure), Dial(:imperial, measure))
+  for low in imperial.min..=imperial.max {
+    for high in low..=imperial.max {
+      span = metric.translate(Span { low, high }, imperial)
+      expect metric.min <= span.low <= span.high <= metric.max
+    }
+  }
+}
