@@ -73,3 +73,13 @@ test "the tour follows the route to its end, unless she stops it or picks a day"
   wait(2s)
   expect lines(tab)[0] == "Cove Jan 5"
 }
+
+test "a reading that's just out of its range isn't rounded into it" {
+  tab = open_table("town,date,warmth,wind,rain\nAsh,2026-10-09,20,16.1,0.004")
+  tab.click("°F")
+  tab.type("Most wind", "20")
+  tab.type("Most rain", "0")
+  expect tab.texts(css(".wind output, .rain output")) == ["up to 10 mph", "none at all"]
+  tab.press_in(css("#ribbons"), "down")
+  expect lines(tab)[2..] == ["10.004 mph Wind: too strong", "0.0002 in Rain: too wet"]
+}
