@@ -5,7 +5,6 @@ import ./colors
 import ./cursor
 import ./ideal { Fit }
 import ./state
-import ./units { unit_for }
 import ./weather { Measure, Weather }
 
 table verdict(measure: Measure, fit: Fit) -> Str {
@@ -61,9 +60,8 @@ view Day(day: Size, town: Size) {
   </p>
   for measure in Measure.all {
     fit = state.journey.ideal.fit(@weather, measure)
-    unit = unit_for(state.wishes.system, measure)
     <p class.spoiler={fit != :within}>
-      <b>{@weather.reading(measure).map(amount => unit.show(amount)) else "—"}</b>
+      <b>{@weather.reading(measure).map(amount => state.wishes.show(measure, amount)) else "—"}</b>
       " "
       <small>"{measure.label}: {verdict(measure, fit)}"</small>
     </p>

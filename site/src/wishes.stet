@@ -3,8 +3,8 @@ import json { Json }
 import ./dial { Dial, Span }
 import ./ideal { Ideal }
 import ./route { Limits }
-import ./units { System }
-import ./weather { Measure }
+import ./units { System, unit_for }
+import ./weather { Amount, Measure }
 
 pub const move_limit = 30
 pub const stay_limit = 120
@@ -63,6 +63,11 @@ pub fn Wishes.ideal(self) -> Ideal {
     wind: Dial(@system, :wind).band(@spans.wind),
     rain: Dial(@system, :rain).band(@spans.rain),
   }
+}
+
+// A reading in her own units.
+pub fn Wishes.show(self, measure: Measure, amount: Amount) -> Text {
+  unit_for(@system, measure).show(amount)
 }
 
 pub fn Wishes.limits(self) -> Limits {

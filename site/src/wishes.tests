@@ -51,3 +51,20 @@ test "with every thumb at its own end, the wildest weather is perfect" {
   expect wishes.ideal().is_met_by(Weather { warmth: -95, wind: 0, rain: 0 })
   expect wishes.ideal().is_met_by(Weather { warmth: 65, wind: 450, rain: 2000 })
 }
+
+test "the number that she's shown is on the same side of her limit as the verdict says" {
+  (system, measure) = (each(System.metric, System.imperial), Measure.all[each(0..3)])
+  dial = Dial(system, measure)
+  for notch in dial.min + 1..dial.max {
+    var wishes = Wishes { ..Wishes(), system }
+    span = Span { low: notch, high: notch }
+    wishes.spans.of(measure) = span
+    edge = dial.band(span).low else panic("the thumb isn't at an end")
+    limit = dial.describe(span).words().list()[1].to_float() else panic("it shows a number")
+    for step in -20..=20 {
+      text = wishes.show(measure, edge + Amount.units(step))
+      shown = text.cut(' ').0.to_float() else panic("it shows a number")
+      expect (shown < limit, shown > limit) == (step < 0, step > 0) and not text.has('e')
+    }
+  }
+}
