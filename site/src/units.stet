@@ -1,5 +1,6 @@
 // The units that weather is pasted and shown in.
 import json { Json }
+import ./ideal { Band }
 import ./weather { Amount, Measure }
 
 // A number in one of these is `(number - zero) * size` in the measure's metric unit.
@@ -23,9 +24,16 @@ pub fn Unit.amount(self, number: F64) -> Amount? {
 
 pub fn Unit.number(self, amount: Amount) -> F64 { F64(amount.units) / 1000.0 / @size + @zero }
 
-pub fn Unit.show(self, amount: Amount) -> Text {
-  // Adding zero turns -0 into 0.
-  "{@number(amount).round_to(if self == :inches { 3 } else { 2 }) + 0.0} {@symbol}"
+// A reading that's just outside the band gets as many more decimals as it takes to look so.
+pub fn Unit.show(self, amount: Amount, band: Band = Band {}) -> Text {
+  fewest = if self == :inches { 3 } else { 2 }
+  for places in fewest..=5 {
+    // Adding zero turns -0 into 0.
+    rounded = @number(amount).round_to(places) + 0.0
+    if band.fit(@amount(rounded)) == band.fit(amount) { return "{rounded} {@symbol}" }
+  }
+
+  panic("five decimals of any unit are finer than an Amount")
 }
 
 pub type System = metric | imperial

@@ -67,7 +67,7 @@ pub fn Wishes.ideal(self) -> Ideal {
 
 // A reading in her own units.
 pub fn Wishes.show(self, measure: Measure, amount: Amount) -> Text {
-  unit_for(@system, measure).show(amount)
+  unit_for(@system, measure).show(amount, band: Dial(@system, measure).band(@spans.of(measure)))
 }
 
 pub fn Wishes.limits(self) -> Limits {
