@@ -134,3 +134,20 @@ test "whatever text was saved, she sees either her towns or that they can't be r
     expect tab.count(role(:alert)) == Int(not is_usable)
   }
 }
+
+test "text that she hasn't used yet is kept after a reload" {
+  tab = open_tab("/")
+  paste(tab, "town,date,warmth,wind,rain\nOslo,2026-01-01,mild,2,3")
+  tab.reload()
+  tab.click("Paste your weather")
+  expect tab.value("Daily weather") == "town,date,warmth,wind,rain\nOslo,2026-01-01,mild,2,3"
+}
+
+test "a dialog that was left open doesn't undo the towns that she adds in another tab" {
+  (one, other) = (open_three_towns(), open_tab("/"))
+  one.click("Paste your weather")
+  paste(other, table_of(three_towns + [("Dale", "##")]))
+  other.click("Chase this weather")
+  one.click("Chase this weather")
+  expect other.name_of(css("#ribbons")).ends_with("Cove has 5. Dale has 2.")
+}
