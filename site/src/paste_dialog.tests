@@ -151,3 +151,35 @@ test "a dialog that was left open doesn't undo the towns that she adds in anothe
   one.click("Chase this weather")
   expect other.name_of(css("#ribbons")).ends_with("Cove has 5. Dale has 2.")
 }
+
+type Interruption = close | escape | reload | accept | new_tab
+
+test "whatever either tab does next, her latest edit is in both dialogs" {
+  set_time_limit(180s)
+  var tabs = [open_three_towns(), open_tab("/")]
+  for tab in tabs { tab.click("Paste your weather") }
+  for interruption in Interruption.all {
+    for at in 0..2 {
+      text = table_of([("{interruption.name} {at}", "##")])
+      tabs[0].type("Daily weather", text)
+      system = ["imperial", "metric"][at]
+      tabs[0].type("If a column names no unit", ["°F, mph, inches", "°C, km/h, mm"][at])
+      match interruption {
+        :close => tabs[at].click("Close")
+        :escape => tabs[at].press_in("Daily weather", "escape")
+        :reload => tabs[at].reload()
+        :accept => tabs[at].click("Chase this weather")
+        :new_tab => {
+          tabs[at].close()
+          tabs[at] = open_tab("/")
+        }
+      }
+
+      tabs[at].click("Paste your weather")
+      for tab in tabs {
+        expect (tab.value("Daily weather"), tab.value("If a column names no unit"))
+          == (text, system)
+      }
+    }
+  }
+}
