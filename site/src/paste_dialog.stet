@@ -17,44 +17,40 @@ const example = """
 pub view PasteButton() {
   var is_open = false
 
-  // What she has typed outlasts the dialog, so that a stray click or Escape doesn't lose it.
-  var draft = Pasted {}
-  var drafted_from = Pasted {}
-
-  fn open() {
-    if @draft == @drafted_from { (@draft, @drafted_from) = (state.pasted, state.pasted) }
-    @is_open = true
-  }
-
-  fn accept() {
-    state.use_pasted(@draft)
-    (@drafted_from, @is_open) = (@draft, false)
-  }
-
-  <button class="primary" on.click={open()}>
+  <button class="primary" on.click={@is_open = true}>
     <Icon name={icons.clipboard_paste}/>"Paste your weather"
   </button>
   if @is_open {
     <dialog.Dialog class="paste" aria-label="Your own weather" on.close={@is_open = false}>
-      <PasteForm draft={edit @draft} on.accept={accept()} on.close={@is_open = false}/>
+      <PasteForm on.close={@is_open = false}/>
     </dialog.Dialog>
   }
 }
 
-view PasteForm(edit draft: Pasted, on.accept, on.close) {
-  live preview = @draft.preview()
+fn set_text(text: Str) { state.set_draft(Pasted { ..state.draft, text }) }
 
-  <form on.submit={on.accept()}>
+view PasteForm(on.close) {
+  live preview = state.draft.preview()
+
+  fn accept() {
+    state.use_draft()
+    on.close()
+  }
+
+  <form on.submit={accept()}>
     <h2>"Your own weather"</h2>
     <p class="muted">
       "Paste CSV or spreadsheet cells, with a row for each town and day. Name the columns in the first row, in any order. "
       "For a table with no town column, put a line such as " <code>"# Lisbon"</code> " above it."
     </p>
-    <TableField text={edit @draft.text}/>
+    <TableField/>
     <div class="row">
       <label>
         "If a column names no unit"
-        <select value={edit @draft.system}>
+        <select
+          value={state.draft.system}
+          on.change={state.set_draft(Pasted { ..state.draft, system: value })}
+        >
           <option value="metric">"°C, km/h, mm"</option>
           <option value="imperial">"°F, mph, inches"</option>
         </select>
@@ -62,7 +58,7 @@ view PasteForm(edit draft: Pasted, on.accept, on.close) {
       if @preview is :ready(summary) and summary.year is some(chosen) {
         <label>
           "Year to travel"
-          <select value={chosen} on.change={@draft.year = value}>
+          <select value={chosen} on.change={state.set_draft(Pasted { ..state.draft, year: value })}>
             for year in summary.years { <option value="{year}">"{year}"</option> }
           </select>
         </label>
@@ -74,10 +70,15 @@ view PasteForm(edit draft: Pasted, on.accept, on.close) {
         type="button"
         class="ghost example"
         disabled={@preview is not :blank}
-        on.click={@draft.text = writer.write(state.invented_world.records)}
+        on.click={set_text(writer.write(state.invented_world.records))}
       >
         "Fill in an example"
       </button>
+      if state.has_pasted and state.draft != state.pasted {
+        <button type="button" class="ghost" on.click={state.discard_draft()}>
+          "Undo my edits"
+        </button>
+      }
       <button type="button" class="ghost" on.click={on.close()}>"Close"</button>
       if @preview is :blank and state.has_pasted {
         <button class="danger">"Forget my towns"</button>
@@ -88,7 +89,7 @@ view PasteForm(edit draft: Pasted, on.accept, on.close) {
   </form>
 }
 
-view TableField(edit text: Text) {
+view TableField() {
   var complaint = ""
 
   // A file's name is the title of its table, so each town can come in a file of its own.
@@ -99,8 +100,8 @@ view TableField(edit text: Text) {
     for file in files {
       name = Files.name(file)
       if await Files.read_text(file) is some(contents) {
-        if not @text.is_blank() { @text += "\n" }
-        @text += "# {name.cut_last('.').0}\n{contents}"
+        gap = if state.draft.text.is_blank() { "" } else { "\n" }
+        set_text("{state.draft.text}{gap}# {name.cut_last('.').0}\n{contents}")
       } else {
         @complaint += "{name} isn’t UTF-8 text. "
       }
@@ -113,7 +114,8 @@ view TableField(edit text: Text) {
       placeholder={example}
       spellcheck="false"
       autofocus
-      value={edit @text}
+      value={state.draft.text}
+      on.input={set_text(value)}
     ></textarea>
     <div class="row">
       <uploads.FileButton class="small" accept=".csv,.tsv,.txt" on.files={add_files(value)}>

@@ -183,3 +183,14 @@ test "whatever either tab does next, her latest edit is in both dialogs" {
     }
   }
 }
+
+test "she can give up her edits, and have the text of her towns again" {
+  tab = open_three_towns()
+  tab.click("Paste your weather")
+  expect not tab.is_visible("Undo my edits")
+  tab.type("Daily weather", "")
+  tab.reload()
+  tab.click("Paste your weather")
+  tab.click("Undo my edits")
+  expect tab.value("Daily weather") == table_of(three_towns)
+}

@@ -11,10 +11,15 @@ import ./world { Pasted, World }
 live saved_wishes = storage.slot("wishes", Wishes())
 live saved_seed = storage.slot("seed", u32(1))
 live saved_pasted = storage.slot("pasted", Pasted {})
+live saved_draft = storage.slot<Pasted?>("draft", none)
 live wants_pasted = storage.slot("wants_pasted", false)
 
 pub live wishes: Wishes = @saved_wishes.value
 pub live pasted: Pasted = @saved_pasted.value
+
+// What's in the paste dialog. There's one draft for all tabs, so none can hold a stale copy.
+pub live draft: Pasted = @saved_draft.value else @pasted
+
 pub live invented_world = continent.invent(@saved_seed.value)
 pub live pasted_world = @pasted.world()
 pub live has_pasted = not @pasted.text.is_blank()
@@ -47,7 +52,15 @@ pub fn invent_continent() {
   show_pasted(false)
 }
 
-pub fn use_pasted(weather: Pasted) {
+pub fn set_draft(weather: Pasted) { @saved_draft.set(weather) }
+
+pub fn discard_draft() { @saved_draft.set(none) }
+
+pub fn use_draft() {
+  weather = copy @draft
+
+  // The draft goes first, since the browser may not have room for a large table twice.
+  discard_draft()
   @saved_pasted.set(weather)
   show_pasted(true)
 }
