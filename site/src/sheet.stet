@@ -103,6 +103,10 @@ spec fn is_copy(town: Town, diary: Diary, first_date: Date) -> Bool {
   }
 }
 
+spec fn Sheet.is_travel_day(self, date: Date, wanted_year: Int?) -> Bool {
+  @dates().has(date) and (@choose_year(wanted_year) else date.year) == date.year
+}
+
 // The records run from the first date to the last. A day that a town doesn't list has no readings.
 pub fn Sheet.records(self, wanted_year: Int?) -> Records? {
   claim (result is none) == every _, diary in @diaries { diary.days.is_empty() }
@@ -121,6 +125,13 @@ pub fn Sheet.records(self, wanted_year: Int?) -> Records? {
         }
       }
     }
+  }
+
+  // Nor is any added: it begins and ends on listed days of that year.
+  claim if result is some(records) {
+    @is_travel_day(records.first_date, wanted_year)
+      and records.first_date.plus_days(records.day_count - 1) is some(last_date)
+      and @is_travel_day(last_date, wanted_year)
   }
 
   year = @choose_year(wanted_year)
