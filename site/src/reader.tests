@@ -264,3 +264,28 @@ test "a table means the same in every dialect of CSV" {
   expect records_in(lines.join(ending)).towns
     == [Town { name: "Bath, UK", days: [Weather { warmth: 22.5, wind: 9 }] }]
 }
+
+// These follow the layouts of Open-Meteo, NOAA and Visual Crossing from memory. Their numbers are
+// made up.
+test "a weather service's export is read, with all of its other columns" {
+  text = each(
+    """
+      # Austin
+      latitude,longitude,elevation,utc_offset_seconds,timezone,timezone_abbreviation
+      30.26,-97.74,157.0,0,GMT,GMT
+
+      time,dew_point_2m_max (°C),temperature_2m_min (°C),temperature_2m_max (°C),precipitation_hours (h),precipitation_sum (mm),wind_direction_10m_dominant (°),wind_speed_10m_max (km/h)
+      2026-05-01,11.0,12.5,20.0,3.0,25.40,170,16.093
+      """,
+    """
+      "STATION","NAME","LATITUDE","DATE","AWND","AWND_ATTRIBUTES","PRCP","TAVG","TMAX","TMIN"
+      "USW00013958","Austin","30.32","2026-05-01","10.00",",,W","1.00",,"68","55"
+      """,
+    """
+      name,datetime,tempmax,tempmin,temp,feelslikemax,humidity,precip,precipprob,preciptype,windgust,windspeed,winddir,sunrise,stations
+      Austin,2026-05-01,68,55,61.2,68,71.4,1,100,rain,21.9,10,170.2,2026-05-01T06:47:12,"KAUS,KATT"
+      """,
+  )
+  expect read(text, :imperial).sheet.records(none)?.towns
+    == [Town { name: "Austin", days: [Weather { warmth: 20, wind: 16.093, rain: 25.4 }] }]
+}
