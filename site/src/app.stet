@@ -45,7 +45,9 @@ view Masthead() {
           </button>
         </div>
       } else if state.has_pasted {
-        <p class="danger" role="alert">"Your towns can’t be read. “Paste your weather” shows why."</p>
+        <p class="danger" role="alert">
+          "Your towns can’t be read. “Paste your weather” shows why."
+        </p>
       }
       <button class="ghost" on.click={state.invent_continent()}>
         <Icon name={icons.dices}/>"New continent"

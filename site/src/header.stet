@@ -190,7 +190,7 @@ table speed_named(distance: Str, time: Str) -> Unit? {
 
 // The numbers in such a column would be far out if they were read in any unit that's known.
 fn has_strange_unit(name: Str, measure: Measure) -> Bool {
-  name.contains("0.1")
+  ["0.1", "0,1", "1/10"].any(tenth => name.contains(tenth))
     or has_word(name, "tenths")
     or (unit_in(name, measure) is none and has_word(name, "k kelvin beaufort bft force"))
 }

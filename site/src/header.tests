@@ -153,3 +153,19 @@ test "a named unit is the one that's used, however the name is put together" {
     }
   }
 }
+
+test "kelvins, Beaufort and tenths are all known to be strange" {
+  (at, name) = each(
+    (1, "temp (K)"),
+    (1, "temp_kelvin"),
+    (1, "TMAX (tenths of °C)"),
+    (2, "Wind force"),
+    (2, "wind (0,1 m/s)"),
+    (3, "rain (0.1 mm)"),
+    (3, "rain (1/10 mm)"),
+  )
+  var cells: List<Text> = ["date", "temp", "wind force (km/h)", "rain"]
+  cells[at] = name
+  header = Header.read(cells, :metric) else panic("it has every column")
+  expect header.strange_column() == name
+}
