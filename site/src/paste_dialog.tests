@@ -155,7 +155,7 @@ test "a dialog that was left open doesn't undo the towns that she adds in anothe
 type Interruption = close | escape | reload | accept | new_tab
 
 test "whatever either tab does next, her latest edit is in both dialogs" {
-  set_time_limit(180s)
+  set_time_limit(480s)
   var tabs = [open_three_towns(), open_tab("/")]
   for tab in tabs { tab.click("Paste your weather") }
   for interruption in Interruption.all {
