@@ -1,5 +1,5 @@
 import json
-import test_tabs { css, open_tab, role }
+import test_tabs { BrowserTab, css, open_tab, role }
 import ./driver { headline, open_three_towns, paste, table_of, three_towns }
 
 with test_tabs
@@ -193,4 +193,70 @@ test "she can give up her edits, and have the text of her towns again" {
   tab.click("Paste your weather")
   tab.click("Undo my edits")
   expect tab.value("Daily weather") == table_of(three_towns)
+}
+
+// Each file is a name and its lines. The shortest stay is 1, and the dialog is left open.
+fn open_files(files: [(Str, List<Text>)]) -> BrowserTab {
+  tab = open_tab("/")
+  tab.type("Shortest stay", "1")
+  tab.click("Paste your weather")
+  for (name, lines) in files {
+    tab.add_file(name, "text/csv", lines.join("\n").bytes)
+    tab.drop_files("Daily weather", [name])
+  }
+
+  tab
+}
+
+fn town_scores(tab: BrowserTab) -> Text {
+  tab.name_of(css("#ribbons")).cut_text("bloom. ").1 else ""
+}
+
+const source: Text = "# Source: Met Office"
+const heading: Text = "date,warmth,wind,rain"
+
+test "files that begin with the same comment keep their own names" {
+  tab = open_files([
+    ("Oslo.csv", [source, heading, "2026-01-01,20,5,0"]),
+    ("Bergen.csv", [source, heading, "2026-01-01,9,5,0"]),
+  ])
+  expect tab.texts(css(".verdict p")) == ["2 towns, from 2026-01-01 to 2026-01-01."]
+  tab.click("Chase this weather")
+  expect town_scores(tab) == "Oslo has 1. Bergen has 0."
+  tab.reload()
+  expect town_scores(tab) == "Oslo has 1. Bergen has 0."
+}
+
+test "it takes a move to go between files that begin with the same comment" {
+  tab = open_files([
+    ("Oslo.csv", [source, heading, "2026-01-01,20,5,0"]),
+    ("Bergen.csv", [source, heading, "2026-01-02,21,5,0"]),
+  ])
+  tab.click("Chase this weather")
+  tab.type("Most moves", "0")
+  expect headline(tab) == "1 perfect day out of 2"
+  tab.type("Most moves", "1")
+  expect headline(tab) == "2 perfect days out of 2"
+  expect tab.texts(css("tbody .town")) == ["Oslo", "Bergen"]
+}
+
+test "a file may have comments all round a header that begins with #" {
+  // A spreadsheet may begin a file with a byte order mark.
+  first = each(source, "\u{feff}" + source)
+  tab = open_files([
+    (
+      "Oslo.csv",
+      [first, "#Units: metric", "# {heading}", "# checked", "2026-01-01,20,5,0", "# end of data"],
+    ),
+  ])
+  tab.click("Chase this weather")
+  expect town_scores(tab) == "Oslo has 1."
+}
+
+test "a file with a title between its rows holds several towns" {
+  tab = open_files([
+    ("trip.csv", ["# Lisbon", heading, "2026-01-01,20,5,0", "# Kyoto", "2026-01-01,9,5,0"]),
+  ])
+  tab.click("Chase this weather")
+  expect town_scores(tab) == "Lisbon has 1. Kyoto has 0."
 }
