@@ -3,6 +3,7 @@ import icons { Icon }
 import uploads
 import widgets/dialog
 import ./state
+import ./town_file
 import ./world { Pasted, Preview }
 import ./writer
 
@@ -92,7 +93,6 @@ view PasteForm(on.close) {
 view TableField() {
   var complaint = ""
 
-  // A file's name is the title of its table, so each town can come in a file of its own.
   action add_files(files: List<File>) {
     queue if running
 
@@ -100,8 +100,7 @@ view TableField() {
     for file in files {
       name = Files.name(file)
       if await Files.read_text(file) is some(contents) {
-        gap = if state.draft.text.is_blank() { "" } else { "\n" }
-        set_text("{state.draft.text}{gap}# {name.cut_last('.').0}\n{contents}")
+        set_text(town_file.add_to(state.draft.text, name, contents))
       } else {
         @complaint += "{name} isn’t UTF-8 text. "
       }

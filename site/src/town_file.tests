@@ -1,0 +1,82 @@
+import random
+import ./reader
+import ./weather { Amount, Town, Weather }
+
+const heading = "date,warmth,wind,rain"
+
+fn towns_in(text: Str) -> List<Town> {
+  reader.read(text, :metric).sheet.records(none)?.towns else []
+}
+
+fn names_in(text: Str) -> List<Text> { towns_in(text).map(town => town.name) }
+
+// Each of these is a title in pasted text, whatever the table's separator.
+const comments: List<Text> = [
+  "# Source: Met Office", "#Units: metric", "  # checked", "#", "## Notes", "#Portland, OR",
+  "# 59.9,10.7;94", "# 2026-01-01,1,2,3", "# date, warmth, wind", "# Town 0",
+]
+
+fn some_comments(edit rng: random.Rng) -> List<Text> {
+  var lines = List<Text>()
+  for _ in 0..rng.below(3) { lines.push(comments[rng.below(comments.size)]) }
+  lines
+}
+
+// Each seed makes a file, whose rows are the same but for the wind. A later file may leave out its
+// header, and so use the one before.
+test "each file is its own town, whatever comments come before or after its rows" (
+  seeds: [u32; 3],
+) {
+  var text = "", separator = ",", expected = List<Town>()
+  for number, seed in seeds {
+    var rng = random.new(seed)
+    var lines = some_comments(edit rng)
+    if number == 0 or rng.below(3) > 0 {
+      separator = [",", ";", "\t"][rng.below(3)]
+      if rng.below(2) == 0 { lines.push("Downloaded on|2026-02-01|59.9|10.7") }
+      lines += some_comments(edit rng)
+      lines.push(["", "#", "# "][rng.below(3)] + "rain|warmth|wind|date")
+      lines += some_comments(edit rng)
+    }
+
+    lines.extend(["#N/A|20|{number}|2026-01-01", "", "1|20|{number}|2026-01-02"])
+    lines += some_comments(edit rng)
+    contents = lines.join(["\n", "\r\n", "\r"][rng.below(3)]).replace("|", separator)
+    text = add_to(text, "Town {number}.csv", contents)
+
+    wind = Amount.units(1000 * number)
+    expected.push(Town {
+      name: "Town {number}",
+      days: [Weather { warmth: 20, wind }, Weather { warmth: 20, wind, rain: 1 }],
+    })
+  }
+
+  expect towns_in(text) == expected
+}
+
+test "a file with a title between two rows is read as if it were pasted under its name" {
+  (above, below) = (each("", "# Lisbon\n"), each("", "\n# end of data"))
+  between = each("# Kyoto", "#Kyoto\n{heading}", "{heading}\n# Kyoto", "# Source\n\n# Kyoto")
+  contents = "{above}{heading}\n2026-01-01,20,5,0\n{between}\n2026-01-02,9,5,0{below}"
+  expect names_in(add_to("", "trip.csv", contents))
+    == [if above == "" { "trip" } else { "Lisbon" }, "Kyoto"]
+}
+
+test "a file with a town column is left as it is" {
+  contents = "# Source\ntown,{heading}\n# checked\n#1 Beach,2026-01-01,20,5,0\n# end of data"
+  text = add_to("", "trip.csv", contents)
+  expect text == "# trip\n{contents}" and names_in(text) == ["#1 Beach"]
+}
+
+test "a file has the right towns once she has mended a mistake in it" {
+  (wrong, right) = each(("t2m", "warmth"), (",mild,", ",20,"), ("1/13/2026", "2026-01-13"))
+  table = "{heading}\n# checked\n2026-01-13,20,5,0"
+  for (contents, names) in [
+    ("# Source\n{table}\n# end of data", "Oslo"),
+    ("# Source\n{table}\n# Kyoto\n2026-01-13,20,5,0", "checked, Kyoto"),
+  ] {
+    text = add_to("", "Oslo.csv", contents.replace(right, wrong))
+    expect reader.read(text, :metric) fails reader.Problem { .. }
+    expect names_in(text.replace(wrong, right)).join(", ") == names
+  }
+}
