@@ -31,13 +31,36 @@ type Reader {
 // A column that doesn't name its unit is taken to be in `system`.
 pub fn read(text: Str, system: System) -> Reading fails Problem {
   var reader = Reader { system }
-  for index, line in text.replace("\r\n", "\n").replace("\r", "\n").lines() {
+  for index, line in lines_of(text) {
     reader.line = index + 1
     if reader.is_title(line.trim()) { reader.begin_town(line) } else { reader.read_line(line) }
   }
 
   reader.raise_doubt()
   Reading { sheet: reader.sheet, notes: reader.notes }
+}
+
+pub fn lines_of(text: Str) -> List<Text> {
+  text.replace("\r\n", "\n").replace("\r", "\n").split('\n').map(line => "{line}")
+}
+
+pub type LineKind = title | header | header_with_town | row | other
+
+// What `read` would take each line for, if they came after the text `follows`. Unlike `read`, this
+// goes on past any mistake.
+pub fn kinds_of(lines: [Text], follows: Str) -> List<LineKind> {
+  var reader = Reader { system: :metric }, kinds = List<LineKind>()
+  for line in lines_of(follows) { _ = reader.skim(line) }
+  for line in lines { kinds.push(reader.skim(line)) }
+  kinds
+}
+
+fn Reader.skim(edit self, line: Str) -> LineKind {
+  if @is_title(line.trim()) { return :title }
+  if @date_in(split(line, @separator)) is not none { return :row }
+  @separator = @header_separator(line) else return :other
+  @header = Header.read(split(line, @separator), @system)
+  if @header?.town is none { :header } else { :header_with_town }
 }
 
 const spreadsheet_errors: List<Text> = [
@@ -75,7 +98,7 @@ fn Reader.begin_town(edit self, title: Str) {
 fn Reader.read_line(edit self, line: Str) {
   row = split(line, @separator)
   if row.all(cell => cell.is_empty()) { return }
-  if @header is some(header) and read_date(cell_at(row, header.date)) is some(date) {
+  if @header is some(header) and @date_in(row) is some(date) {
     @raise_doubt()
     @add_row(row, copy header, date)
   } else if not @read_header(line) {
@@ -83,6 +106,8 @@ fn Reader.read_line(edit self, line: Str) {
     if @has_table_begun { @raise_doubt() }
   }
 }
+
+fn Reader.date_in(self, row: [Text]) -> Date? { read_date(cell_at(row, try @header?.date)) }
 
 fn Reader.complaint(self, row: [Text]) -> Text {
   header = @header else return "The first row should name the columns: date, warmth, wind and rain."
@@ -165,7 +190,7 @@ fn Reader.reading(self, row: [Text], column: Column, measure: Measure) -> Amount
 }
 
 // A line whose quotes don't pair up is left as one cell.
-fn split(line: Str, separator: csv.Separator) -> List<Text> {
+pub fn split(line: Str, separator: csv.Separator) -> List<Text> {
   strict = csv.repair(line, separator, csv.Leniency { trim_around_quotes: true })
   rows = csv.rows(strict, separator) catch _ { return [line] }
   rows.flat_map(row => row.map(cell => "{unicode.trim(cell)}"))

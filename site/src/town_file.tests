@@ -80,3 +80,15 @@ test "a file has the right towns once she has mended a mistake in it" {
     expect names_in(text.replace(wrong, right)).join(", ") == names
   }
 }
+
+test "a comment that's a title only below some tables never takes the name" {
+  (separator, comment) = (each(",", ";"), each("#Latitude 59,9", "#Year;2026"))
+  table = "{heading}\n2026-01-01,20,5,0\n"
+  text = add_to("", "Oslo.csv", table.replace(",", separator))
+  expect names_in(add_to(text, "Bergen.csv", "{comment}\n{table}")) == ["Oslo", "Bergen"]
+}
+
+test "comments stay in the text, above the file's name" {
+  expect add_to("", "Oslo.csv", "#Units: metric\n{heading}\n2026-01-01,20,5,0\n# end of data\n")
+    == "# Units: metric\n# end of data\n# Oslo\n{heading}\n2026-01-01,20,5,0\n"
+}
