@@ -14,3 +14,5 @@ textarea {
 }
 
 .verdict { display: grid; align-content: start; min-height: 2.8rem; overflow-wrap: anywhere; }
+.towns { display: flex; flex-wrap: wrap; gap: 0.25rem; margin: 0.25rem 0; padding: 0; list-style: none; }
+.towns li { margin: 0; padding: 0 0.6rem; border-radius: 1rem; background: var(--line); font-size: 0.85rem; }

@@ -133,6 +133,9 @@ view Verdict(preview: Preview) {
       :problem(message) => <p class="danger">{message}</p>
       :ready(summary) => {
         <p class="success">{summary.text}</p>
+        <ul class="towns" aria-label="Towns">
+          for name in summary.towns { <li>{name}</li> }
+        </ul>
         for note in summary.notes { <small>{note}</small> }
       }
     }

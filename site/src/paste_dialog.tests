@@ -221,6 +221,7 @@ test "files that begin with the same comment keep their own names" {
     ("Bergen.csv", [source, heading, "2026-01-01,9,5,0"]),
   ])
   expect tab.texts(css(".verdict p")) == ["2 towns, from 2026-01-01 to 2026-01-01."]
+  expect tab.texts(css(".towns li")) == ["Oslo", "Bergen"]
   tab.click("Chase this weather")
   expect town_scores(tab) == "Oslo has 1. Bergen has 0."
   tab.reload()
@@ -259,4 +260,11 @@ test "a file with a title between its rows holds several towns" {
   ])
   tab.click("Chase this weather")
   expect town_scores(tab) == "Lisbon has 1. Kyoto has 0."
+}
+
+test "in pasted text the last title wins, and the dialog names the towns so that she can tell" {
+  tab = open_tab("/")
+  row = "2026-01-01,20,5,0"
+  paste(tab, "# Oslo\n{source}\n{heading}\n{row}\n# Bath, UK\n{row}\n# end of data")
+  expect tab.texts(css(".towns li")) == ["Source: Met Office", "Bath, UK"]
 }

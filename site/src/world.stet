@@ -19,7 +19,7 @@ pub fn Pasted.world(self) -> World? {
 }
 
 // `year` is the one in use, if there are several to choose among.
-pub data Summary { text: Text, notes: List<Text>, years: List<Int>, year: Int? }
+pub data Summary { text: Text, towns: List<Text>, notes: List<Text>, years: List<Int>, year: Int? }
 
 pub type Preview = blank | problem(Text) | ready(Summary)
 
@@ -33,6 +33,7 @@ pub fn Pasted.preview(self) -> Preview {
   records = reading.sheet.records(@year) else return :problem("There are no rows of weather yet.")
   :ready(Summary {
     text: describe(records),
+    towns: records.towns.map(town => town.name),
     notes: reading.notes,
     years: reading.sheet.years(),
     year: reading.sheet.choose_year(@year),
