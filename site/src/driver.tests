@@ -51,6 +51,13 @@ pub fn open_table(text: Str, is_animated: Bool = false) -> BrowserTab {
   tab
 }
 
+pub fn welcome_any_weather(tab: BrowserTab) {
+  tab.type("Least warmth", "-10")
+  tab.type("Most warmth", "40")
+  tab.type("Most wind", "50")
+  tab.type("Most rain", "20")
+}
+
 pub fn headline(tab: BrowserTab) -> Text { tab.texts(css(".stage h2")).join("") }
 
 pub fn itinerary_rows(tab: BrowserTab) -> List<Text> { tab.texts(css("tbody tr:has(.town)")) }

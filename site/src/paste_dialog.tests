@@ -1,6 +1,6 @@
 import json
 import test_tabs { BrowserTab, css, open_tab, role }
-import ./driver { headline, open_three_towns, paste, table_of, three_towns }
+import ./driver { headline, open_three_towns, paste, table_of, three_towns, welcome_any_weather }
 
 with test_tabs
 
@@ -267,4 +267,23 @@ test "in pasted text the last title wins, and the dialog names the towns so that
   row = "2026-01-01,20,5,0"
   paste(tab, "# Oslo\n{source}\n{heading}\n{row}\n# Bath, UK\n{row}\n# end of data")
   expect tab.texts(css(".towns li")) == ["Source: Met Office", "Bath, UK"]
+}
+
+test "a trace and a calm are readings of 0, and a spreadsheet's error is a missing one" {
+  tab = open_tab("/")
+  tab.type("Shortest stay", "1")
+  rows = "2026-01-01,20,5,T\n2026-01-02,20,calm,0\n2026-01-03,#DIV/0!,5,0\n2026-01-04,20,5,#VALUE!"
+  paste(tab, "# Austin\n{heading}\n{rows}")
+  expect tab.texts(css(".verdict p")) == [
+    "1 town, from 2026-01-01 to 2026-01-04. In all, 2 days lack a reading and can’t be perfect.",
+  ]
+  tab.click("Chase this weather")
+  expect headline(tab) == "2 perfect days out of 4"
+  tab.type("Most rain", "0")
+  expect headline(tab) == "2 perfect days out of 4"
+  welcome_any_weather(tab)
+  expect headline(tab) == "2 perfect days out of 4"
+  tab.type("Least rain", "1")
+  expect tab.texts(css(".rain output")) == ["1 mm or more"]
+  expect town_scores(tab) == "Austin has 0."
 }

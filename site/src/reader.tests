@@ -289,3 +289,10 @@ test "a weather service's export is read, with all of its other columns" {
   expect read(text, :imperial).sheet.records(none)?.towns
     == [Town { name: "Austin", days: [Weather { warmth: 20, wind: 16.093, rain: 25.4 }] }]
 }
+
+test "a trace or a calm under another measure is refused, with its line and its word" {
+  expect problem_in("# Austin\ndate,warmth,wind,rain\n2026-01-01,T,5,0")
+    == "3: “T” should be a number for warmth, or left blank."
+  expect problem_in("# Austin\ndate,warmth,wind,rain\n2026-01-01,20,5,Calm")
+    == "3: “Calm” should be a number for rain, or left blank."
+}

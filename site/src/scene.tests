@@ -1,5 +1,7 @@
 import test_tabs { BrowserTab, TestColor, css, wait }
-import ./driver { day_x, headline, joined_y, open_table, open_three_towns, town_y }
+import ./driver {
+  day_x, headline, joined_y, open_table, open_three_towns, town_y, welcome_any_weather,
+}
 
 with test_tabs
 
@@ -59,13 +61,6 @@ test "the thread and the joined ribbon follow the route as the limits change" {
   tab.type("Most moves", "0")
   expect threaded_towns(tab) == "CCCCCCCCCC"
   expect ribbon_at(tab, joined_y) == "C..C.CC.C."
-}
-
-fn welcome_any_weather(tab: BrowserTab) {
-  tab.type("Least warmth", "-10")
-  tab.type("Most warmth", "40")
-  tab.type("Most wind", "50")
-  tab.type("Most rain", "20")
 }
 
 // Opens one town, Ash. Each row is a day of January, and then its warmth, wind and rain.
