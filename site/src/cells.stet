@@ -50,6 +50,21 @@ table possible_readings(measure: Measure) -> (Amount, Amount) {
 pub fn read_cell(cell: Str, measure: Measure, unit: Unit) -> Cell {
   claim if cell == "" { result == :missing }
 
+  // A trace and a calm are 0 under their own measure, and mean nothing under any other.
+  spec word = cell.lower_ascii()
+  claim if word is "t" | "tr" | "trace" {
+    if measure == :rain { result == :reading(0) } else { result == :unreadable }
+  }
+
+  claim if word == "calm" {
+    if measure == :wind { result == :reading(0) } else { result == :unreadable }
+  }
+
+  // A spreadsheet's error neither refuses the table nor passes for weather.
+  claim if word is "#n/a" | "#div/0!" | "#value!" | "#ref!" | "#num!" | "#name?" | "#null!" {
+    result == :missing
+  }
+
   // Whatever the cell says, no weather comes of it that Earth couldn't have, such as -9999.
   claim if result is :reading(amount) {
     match measure {

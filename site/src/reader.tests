@@ -296,3 +296,40 @@ test "a trace or a calm under another measure is refused, with its line and its 
   expect problem_in("# Austin\ndate,warmth,wind,rain\n2026-01-01,20,5,Calm")
     == "3: “Calm” should be a number for rain, or left blank."
 }
+
+// Each word, and the measure for which it's a reading of 0. An error has none.
+const known_words: List<(Text, Measure?)> = [
+  ("t", :rain), ("tr", :rain), ("trace", :rain), ("calm", :wind), ("#n/a", none), ("#div/0!", none),
+  ("#value!", none), ("#ref!", none), ("#num!", none), ("#name?", none), ("#null!", none),
+]
+
+test "a station's or a spreadsheet's word means the same in any capitals, column and units" (
+  capitals: u8,
+  is_first: Bool,
+  system: System,
+) {
+  for (lower, zero_of) in known_words {
+    var word = ""
+    for at in 0..lower.size {
+      letter = lower[at..at + 1]
+      word += if (capitals >> at) % 2 == 1 { letter.upper_ascii() } else { "{letter}" }
+    }
+
+    for measure in Measure.all {
+      others = Measure.all.filter(other => other != measure).map(other => "{other.name}")
+      rows: List<List<Text>> = [
+        ["{measure.name}", "date", others[0], others[1]],
+        [word, "2026-01-01", "1", "1"],
+      ]
+      lines = rows.map(row => if is_first { row.join(",") } else { row.reversed().join(",") })
+      text = "# Oslo\n{lines.join("\n")}"
+      if zero_of is none or zero_of == measure {
+        records = read(text, system).sheet.records(none) else panic("the text has a row")
+        expect records.towns[0].days[0].reading(measure) == zero_of.map(_ => Amount.units(0))
+      } else {
+        expect problem_in(text)
+          == "3: “{word}” should be a number for {measure.name}, or left blank."
+      }
+    }
+  }
+}
