@@ -28,8 +28,19 @@ fn could_be_time(text: Str) -> Bool {
 pub type Cell = reading(Amount) | missing | unreadable
 
 const missing_words: List<Text> = [
-  "", "-", "--", "—", "?", "m", "na", "n/a", "#n/a", "nan", "null", "missing",
+  "", "-", "--", "—", "?", "m", "na", "n/a", "nan", "null", "missing",
 ]
+
+pub const spreadsheet_errors: List<Text> = [
+  "#n/a", "#div/0!", "#value!", "#ref!", "#num!", "#name?", "#null!",
+]
+
+// A trace of rain is too little to measure.
+table means_zero(measure: Measure, word: Str) -> Bool {
+  :rain | "t" or "tr" or "trace" => true
+  :wind | "calm"                 => true
+  _     | _                      => false
+}
 
 // A station writes a run of nines when it has nothing to report. But 99 and 99.9 are ordinary as
 // degrees Fahrenheit or millimeters, so they're believed.
@@ -74,7 +85,10 @@ pub fn read_cell(cell: Str, measure: Measure, unit: Unit) -> Cell {
     }
   }
 
-  text = cell.lower_ascii().replace("−", "-")
+  lower = cell.lower_ascii()
+  if spreadsheet_errors.has(lower) { return :missing }
+  if means_zero(measure, lower) { return :reading(0) }
+  text = lower.replace("−", "-")
   if missing_words.has(text) or grouped_codes.has(text) { return :missing }
   number = text.replace(",", ".").to_float() else return :unreadable
   amount = unit.amount(number) else return :missing

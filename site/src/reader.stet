@@ -3,7 +3,7 @@
 import csv
 import time { Date }
 import unicode
-import ./cells { read_cell, read_date }
+import ./cells { read_cell, read_date, spreadsheet_errors }
 import ./header { Column, Header, lacking_measure }
 import ./sheet { Sheet, town_limit }
 import ./units { System }
@@ -63,17 +63,13 @@ fn Reader.skim(edit self, line: Str) -> LineKind {
   if @header?.town is none { :header } else { :header_with_town }
 }
 
-const spreadsheet_errors: List<Text> = [
-  "#N/A", "#DIV/0!", "#VALUE!", "#REF!", "#NUM!", "#NAME?", "#NULL!",
-]
-
 // A header may begin with # too, and so may a row, though not with a space after it.
 fn Reader.is_title(self, line: Str) -> Bool {
   if not line.starts_with("#") { return false }
   if @header_separator(line) is not none { return false }
   if line.starts_with("# ") { return true }
   row = split(line, @separator)
-  not spreadsheet_errors.has(row[0].upper_ascii())
+  not spreadsheet_errors.has(row[0].lower_ascii())
     and not row[1..].any(cell => cell.bytes.any(byte => byte.is_digit()))
 }
 

@@ -39,8 +39,8 @@ test "each titled table can have its own preamble, separator and units, or use t
 test "a mistake is reported with its line" {
   expect problem_in("\nOslo,2026-01-01,1,2,3").starts_with("2: The first row should name")
   expect problem_in(heading + "Oslo,1/2/2026,1,2,3").starts_with("2: “1/2/2026” should be a date")
-  expect problem_in(heading + "Oslo,2026-01-01,1,calm,3")
-    .starts_with("2: “calm” should be a number for wind")
+  expect problem_in(heading + "Oslo,2026-01-01,1,breezy,3")
+    .starts_with("2: “breezy” should be a number for wind")
   expect problem_in(heading + "Oslo,2026-01-01,1,5,2,3").starts_with("2: This row has 6 cells")
   expect problem_in(heading + "\"Oslo,2026-01-01,1,2,3").starts_with("2: This doesn’t split")
   expect problem_in("date,temp,wind,rain\n2026-01-01,1,2,3").starts_with("2: Which town is this?")
@@ -84,15 +84,16 @@ test "a header that lacks one measure is told which, even after a good table" {
     == "5: This header has no column for wind."
 }
 
-test "a row that begins with #N/A has a missing reading, and doesn't begin a new town" {
-  records = records_in("# Oslo\ntemp,wind,rain,date\n#N/A,1,0,2026-01-01\n21,2,0,2026-01-02")
+test "a row that begins with a known error has a missing reading, and doesn't begin a new town" {
+  error = each("#N/A", "#DIV/0!", "#VALUE!", "#REF!")
+  records = records_in("# Oslo\ntemp,wind,rain,date\n{error},1,0,2026-01-01\n21,2,0,2026-01-02")
   expect records.towns.map(town => town.name) == ["Oslo"]
   expect records.towns[0].days
     == [Weather { wind: 1, rain: 0 }, Weather { warmth: 21, wind: 2, rain: 0 }]
 }
 
-test "a row that begins with a spreadsheet's error is refused, and doesn't begin a new town" {
-  error = each("#DIV/0!", "#VALUE!", "#REF!", "#WERT!", "####")
+test "a row that begins with an unknown error or has no date is refused, and isn't a new town" {
+  error = each("#WERT!", "####")
   expect problem_in("# Oslo\ntemp,wind,rain,date\n{error},1,0,2026-01-01\n21,2,0,2026-01-02")
     == "3: “{error}” should be a number for warmth, or left blank."
   expect problem_in("# Oslo\ndate,temp,wind,rain\n#REF!,,,\n2026-01-02,21,2,0")
