@@ -1,4 +1,4 @@
-import test_tabs { BoundingBox, BrowserTab, css, open_tab }
+import test_tabs { BoundingBox, BrowserTab, css, open_tab, wait }
 import ./continent
 import ./driver { open_table, table_of }
 
@@ -67,4 +67,91 @@ test "on a phone, a tap on the first of 24 towns shows its weather" {
   tab.finger_down(css("#ribbons"), 20.0, 180.0)
   tab.finger_up()
   expect_row_in_sight(tab, 1, 24, 800)
+}
+
+// There's one on each side of every width at which the layout changes, and some are very short.
+const windows: List<(Int, Int)> = [
+  (1920, 1080), (897, 400), (896, 700), (800, 360), (641, 500), (640, 340), (320, 568), (320, 256),
+]
+
+test "in any window, wherever she has scrolled, any arrow key shows the day and its card" {
+  set_time_limit(240s)
+  town_count = each(2, 24)
+  tab = open_towns(town_count)
+  tab.focus(css("#ribbons"))
+  for (width, height) in windows {
+    tab.resize(width, height)
+    for (key, row) in [("up", 0), ("down", 1), ("right", 1), ("down", 2), ("left", 2), ("up", 1)] {
+      if row == 1 {
+        tab.scroll_by(css(".legend"), 0.0, 5000.0)
+      } else {
+        tab.scroll_by(css("h1"), 0.0, -5000.0)
+      }
+
+      tab.press(key)
+      expect_row_in_sight(tab, row, town_count, height)
+    }
+  }
+}
+
+// A step first brings its target into view, so this starts from the top of the page.
+fn scroll_ribbons_to(tab: BrowserTab, y: F64) {
+  tab.scroll_by(css("h1"), 0.0, -5000.0)
+  tab.scroll_by(css("h1"), 0.0, ribbons(tab).y - y)
+}
+
+test "in any window, a click or a tap on a town shows its card, and nothing scrolls" {
+  set_time_limit(240s)
+  tab = open_towns(24)
+  for (width, height) in windows {
+    tab.resize(width, height)
+    for town in [0, 6, 11] {
+      y = 175.0 + 58.0 * F64(town)
+      scroll_ribbons_to(tab, 40.0 - y)
+      tab.point_at(css("#ribbons"), 200.0, y)
+      before = ribbons(tab)
+      if town == 6 {
+        tab.finger_down(css("#ribbons"), 200.0, y)
+        tab.finger_up()
+      } else {
+        tab.pointer_down()
+        tab.pointer_up()
+      }
+
+      expect tab.texts(css(".postcard strong")) == ["Town {town}"] and ribbons(tab) == before
+      expect_card_in_sight(tab, height)
+    }
+  }
+}
+
+test "neither a passing pointer nor the tour scrolls the page" {
+  set_time_limit(120s)
+  (width, height) = each((1360, 700), (390, 800))
+  tab = open_towns(24)
+  tab.resize(width, height)
+  tab.press_in(css("#ribbons"), "down")
+
+  // This leaves half of the seventh town's ribbon above the window.
+  scroll_ribbons_to(tab, -523.0)
+  before = ribbons(tab)
+  expect before.y.is_near(-523.0, 1.0)
+  tab.point_at(css("#ribbons"), 200.0, 533.0)
+  expect tab.texts(css(".postcard strong")) == ["Town 6"] and ribbons(tab) == before
+  tab.click("Travel the year")
+  for day in 1..=10 {
+    expect tab.texts(css(".postcard .place"))[0].starts_with("Town 0 Jan {day}")
+    expect ribbons(tab) == before
+    wait(500ms)
+  }
+}
+
+test "a pointer that rests on the ribbons doesn't take the mark as the keys scroll under it" {
+  tab = open_towns(24)
+  tab.resize(1360, 700)
+  tab.point_at(css("#ribbons"), 200.0, 175.0)
+  tab.pointer_down()
+  tab.pointer_up()
+  for _ in 0..15 { tab.press("down") }
+  wait(1s)
+  expect_row_in_sight(tab, 16, 24, 700)
 }
