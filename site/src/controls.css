@@ -42,3 +42,8 @@ section { display: grid; gap: 1.15rem; }
   section > h2 { display: none; }
   .control { grid-row: span 2; align-content: center; }
 }
+
+/* Here the strip would leave no room for a ribbon and its card. */
+@media (height < 21rem) {
+  .controls { position: static; }
+}

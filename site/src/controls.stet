@@ -1,4 +1,5 @@
 // The panel in which she shapes her ideal day and limits her travel.
+import browser
 import widgets/range_slider { Range }
 import ./dial { Dial, Span }
 import ./state
@@ -6,8 +7,17 @@ import ./units { System }
 import ./weather { Measure }
 import ./wishes { Mood, move_limit, stay_limit }
 
+// On a phone, the panel covers this much of the bottom of the window.
+pub var panel_height = 0.0
+
 pub view Controls() {
-  <aside class="controls panel">
+  <aside
+    class="controls panel"
+    on.mount={
+      ResizeObserver(_ => @panel_height = element.get_bounding_client_rect().height)
+        .observe(element)
+    }
+  >
     <section>
       <header>
         <h2>"Your ideal day"</h2>

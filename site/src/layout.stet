@@ -59,6 +59,10 @@ pub fn Layout.lane(self, town: Size) -> Lane {
 // A day on one town's ribbon, or on the joined ribbon if `town` is none.
 pub data Spot { day: Size, town: Size? = none }
 
+pub fn Layout.lane_of(self, spot: Spot) -> Lane {
+  spot.town.map(town => @lane(town)) else joined_lane
+}
+
 pub fn Layout.nearest_spot(self, x: F64, y: F64) -> Spot {
   day = Size(((x - @left()) / @day_width()).floor().to_int_clamped(0, @day_count - 1))
   if y < towns_top { return Spot { day } }

@@ -34,8 +34,9 @@ strong {
   white-space: nowrap;
 }
 
-@media (max-width: 56rem) {
-  .postcard { position: static; }
+/* Here the controls are a strip along the bottom. */
+@media (max-width: 56rem) and (height >= 21rem) {
+  .postcard { bottom: calc(var(--controls-height) + 0.5rem); }
 }
 
 @media (max-width: 40rem) {

@@ -1,7 +1,9 @@
 // Tells of the weather on the day that she's looking at.
+import browser
 import icons { Icon }
 import ./calendar { short_date }
 import ./colors
+import ./controls
 import ./cursor
 import ./ideal { Fit }
 import ./state
@@ -19,7 +21,7 @@ table verdict(measure: Measure, fit: Fit) -> Str {
 }
 
 pub view Postcard() {
-  <div class="postcard">
+  <div class="postcard" style.--controls-height="{controls.panel_height}px">
     <div class="message" aria-live={if cursor.is_touring { "off" } else { "polite" }}>
       if cursor.spot is some(spot)
           and (spot.town else state.journey.town_on(spot.day)) is some(town) {
@@ -42,6 +44,14 @@ pub view Postcard() {
       }
     </button>
   </div>
+}
+
+// How much of the bottom of the window is hidden while the card is stuck there.
+pub fn covered_height() -> F64 {
+  card = document.element("div.postcard")
+  offset = window.get_computed_style(card).get_property_value("bottom")
+  card.get_bounding_client_rect().height
+    + (offset.replace("px", "").to_float() else panic("a sticky offset is in pixels"))
 }
 
 view Day(day: Size, town: Size) {

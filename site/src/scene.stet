@@ -99,7 +99,7 @@ pub fn Scene.paint_cursor(self, pen: Pen, spot: Spot) {
   pen.fill_style = "{colors.ink}70"
   pen.fill_rect(x - 0.5, joined_lane.y(x, 0.0), 1, @layout.height())
 
-  lane = (spot.town.map(town => @layout.lane(town)) else joined_lane).padded()
+  lane = @layout.lane_of(spot).padded()
   width = @layout.day_width() + 5.0
   pen.begin_path()
   pen.round_rect(x - width / 2.0, lane.y(x, 0.0), width, lane.height, 4)

@@ -21,8 +21,7 @@ pub view Stage() {
         <Icon name={icons.rotate_ccw}/>"Replay"
       </button>
     </header>
-    <Ribbons/>
-    <Postcard/>
+    <div class="days"><Ribbons/><Postcard/></div>
     <Legend/>
   </section>
 }
@@ -56,12 +55,12 @@ view Ribbons() {
     tabindex="0"
     on.pointerdown={cursor.choose(@layout.nearest_spot(event.x, event.y))}
     on.pointermove={cursor.hover(@layout.nearest_spot(event.x, event.y))}
-    on.keydown={follow_key(event)}
+    on.keydown={follow_key(event, @layout)}
     on.mount={ResizeObserver(_ => @width = F64(element.client_width)).observe(element)}
   ></canvas>
 }
 
-fn follow_key(event: KeyEvent) {
+fn follow_key(event: KeyEvent, layout: Layout) {
   if event.alt or event.ctrl or event.meta { return }
   stride = if event.shift { 7 } else { 1 }
   match event.key {
@@ -73,6 +72,22 @@ fn follow_key(event: KeyEvent) {
   }
 
   event.prevent_default()
+  reveal_spot(layout)
+}
+
+// Scrolls just enough to show the marked day above its card.
+action reveal_spot(layout: Layout) {
+  restart if running
+
+  // The card's height depends on what it says.
+  await next_draw()
+  lane = layout.lane_of(cursor.spot else return)
+  middle = document.element("canvas#ribbons").get_bounding_client_rect().top + lane.middle
+  room = F64(Window.size().1) - postcard.covered_height()
+
+  // This takes in the town's name, if there's room for it.
+  reach = min(lane.height / 2.0 + 24.0, room / 2.0)
+  window.scroll_by(top: min(middle - reach, max(middle + reach - room, 0.0)), behavior: :instant)
 }
 
 view Legend() {
