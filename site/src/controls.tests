@@ -1,4 +1,4 @@
-import test_tabs { css, open_tab }
+import test_tabs { BrowserTab, css, open_tab }
 import ./driver { headline, itinerary_rows, open_table, open_three_towns, paste, table_of }
 
 with test_tabs
@@ -114,4 +114,14 @@ test "she gets every move that its slider shows, and no more" {
     expect headline(tab) == "{8 + moves - moves / 4} perfect days out of 32"
     expect itinerary_rows(tab).size == moves + Int(moves == 0 or moves % 4 != 0)
   }
+}
+
+fn spoken(tab: BrowserTab, thumb: Str) -> Text { tab.attribute(thumb, "aria-valuetext") else "" }
+
+test "a screen reader is given each thumb's limit, and not its notch" {
+  tab = open_tab("/")
+  tab.click("°F")
+  expect spoken(tab, "Most wind") == "13.5 mph"
+  expect spoken(tab, "Most rain") == "0.04 in"
+  expect spoken(tab, "Least wind") == "no limit"
 }
