@@ -125,3 +125,52 @@ test "a screen reader is given each thumb's limit, and not its notch" {
   expect spoken(tab, "Most rain") == "0.04 in"
   expect spoken(tab, "Least wind") == "no limit"
 }
+
+// What the two thumbs should say, given the words that are shown beside them.
+fn limits_in(words: Str) -> (Text, Text) {
+  match words.words().list() {
+    ["anything"] => ("no limit", "no limit")
+    ["up", "to", high, unit] => ("no limit", "{high} {unit}")
+    [low, unit, "or", "more"] => ("{low} {unit}", "no limit")
+    ["exactly", both, unit] => ("{both} {unit}", "{both} {unit}")
+    [low, "to", high, unit] => ("{low} {unit}", "{high} {unit}")
+    else => panic("these aren't a range's words: {words}")
+  }
+}
+
+fn expect_thumbs_say_what_shows(tab: BrowserTab) {
+  is_metric = tab.attribute("°C", "aria-pressed") == "true"
+  for (name, zero) in [
+    ("warmth", ""),
+    ("wind", if is_metric { "0 km/h" } else { "0 mph" }),
+    ("rain", if is_metric { "0 mm" } else { "0 in" }),
+  ] {
+    words = tab.texts(css(".{name} output"))[0].replace("none at all", "up to {zero}")
+    expect (spoken(tab, "Least {name}"), spoken(tab, "Most {name}")) == limits_in(words)
+  }
+}
+
+test "however a range is changed, each thumb says the limit that's shown, in either system" {
+  set_time_limit(180s)
+  (tab, other) = (open_tab("/"), open_tab("/"))
+  expect_thumbs_say_what_shows(tab)
+  for button in ["Kite flying", "°F", "Crisp walk", "°C", "Rainy read"] {
+    other.click(button)
+    expect_thumbs_say_what_shows(tab)
+  }
+
+  other.close()
+  tab.click(each("°C", "°F"))
+  for name in ["warmth", "wind", "rain"] {
+    for (thumb, key) in [
+      ("Least", "home"), ("Most", "home"), ("Most", "right"), ("Least", "right"), ("Most", "end"),
+      ("Least", "end"), ("Least", "left"), ("Most", "left"),
+    ] {
+      tab.press_in("{thumb} {name}", key)
+      expect_thumbs_say_what_shows(tab)
+    }
+  }
+
+  tab.reload()
+  expect_thumbs_say_what_shows(tab)
+}
