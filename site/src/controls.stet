@@ -73,6 +73,16 @@ view RangeControl(measure: Measure) {
     @thumbs = Range { low: @span.low, high: @span.high }
   }
 
+  // A thumb holds the number of its notch, and the slider takes no spoken value to give instead.
+  task speak_limits {
+    restart on @span
+
+    await next_draw()
+    (low, high) = @dial.describe_thumbs(@span)
+    document.element("input[aria-label='Least {measure.name}']").aria_value_text = low
+    document.element("input[aria-label='Most {measure.name}']").aria_value_text = high
+  }
+
   <div class="control {measure.name}">
     <p><span>{measure.label}</span><output>{@dial.describe(@span)}</output></p>
     <Bars

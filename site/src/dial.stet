@@ -79,6 +79,14 @@ pub fn Dial.describe(self, span: Span) -> Text {
   }
 }
 
+// The limits that the lower thumb and the upper one set.
+pub fn Dial.describe_thumbs(self, span: Span) -> (Text, Text) {
+  (
+    if span.low > @min { "{@number_at(span.low)} {@unit.symbol}" } else { "no limit" },
+    if span.high < @max { "{@number_at(span.high)} {@unit.symbol}" } else { "no limit" },
+  )
+}
+
 // How many readings are nearest to each notch, from the lowest notch to the highest.
 pub fn Dial.histogram(self, records: Records, measure: Measure) -> List<Int> {
   var counts = List.filled(Int(@max) - @min + 1, 0)
