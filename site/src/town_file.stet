@@ -1,5 +1,6 @@
 // Puts a file into the dialog's text, where it's read as if she had pasted it.
 import csv
+import ./cells { read_date }
 import ./reader { LineKind }
 
 // A file's name is the title of its table, so each town can come in a file of its own. The last
@@ -43,5 +44,10 @@ fn has_title_between_rows(lines: [Text], kinds: [LineKind]) -> Bool {
 // A row can't be read yet if she still has to rename a column or mend its date.
 fn could_be_row(line: Str) -> Bool {
   cells = reader.split(line, csv.guess_separator(line))
-  cells.count(cell => not cell.is_empty() and cell[0].is_digit()) >= 2
+  figures = cells.filter(cell => not cell.is_empty() and cell[0].is_digit())
+  figures.size >= 2 and figures.any(cell => could_be_date(cell))
+}
+
+fn could_be_date(cell: Str) -> Bool {
+  read_date(cell) is not none or cell.bytes.count(byte => byte is '/' | '-' | '.') >= 2
 }

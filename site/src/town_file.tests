@@ -92,3 +92,9 @@ test "comments stay in the text, above the file's name" {
   expect add_to("", "Oslo.csv", "#Units: metric\n{heading}\n2026-01-01,20,5,0\n# end of data\n")
     == "# Units: metric\n# end of data\n# Oslo\n{heading}\n2026-01-01,20,5,0\n"
 }
+
+test "a footer that she has to delete isn't a row, so a comment above it doesn't cost the name" {
+  footer = each("Total,20,5,0", "Downloaded,2026-02-01")
+  text = add_to("", "Oslo.csv", "# Source\n{heading}\n2026-01-01,20,5,0\n# Summary\n{footer}")
+  expect names_in(text.replace(footer, "")) == ["Oslo"]
+}
