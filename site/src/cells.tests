@@ -106,3 +106,12 @@ test "every run of nines is missing, unless it's short enough to be everyday wea
     }
   }
 }
+
+test "99 and 99.9 are readings wherever they're possible" {
+  (cell, number) = each(("99", 99.0), ("99.9", 99.9))
+  for (measure, unit) in every_unit {
+    amount = unit.amount(number) else panic("that's a small number")
+    expect read_cell(cell, measure, unit)
+      == if unit is :celsius | :inches { Cell.missing } else { Cell.reading(amount) }
+  }
+}

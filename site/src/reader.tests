@@ -334,3 +334,9 @@ test "a station's or a spreadsheet's word means the same in any capitals, column
     }
   }
 }
+
+test "renaming a column corrects a guess, as the README shows" {
+  (names, warmth) = each(("tmax,tavg", 25), ("unused,tavg", 18), ("t2m,warmth (°C)", 18))
+  records = records_in("# Oslo\ndate,{names},wind,rain\n2026-01-01,25,18,5,0")
+  expect records.towns[0].days[0].warmth == Amount.units(1000 * warmth)
+}
