@@ -1,7 +1,7 @@
 // Everything that follows from some records and some wishes. The page shows one of these.
 import ./ideal { Ideal }
 import ./matches { Matches, are_matches }
-import ./planner { Plan, is_best_plan }
+import ./planner { BestRoute, is_best_route }
 import ./route { Limits, Stay, is_best_score, perfect_days, perfect_days_in }
 import ./weather { Records }
 
@@ -10,11 +10,11 @@ pub type Journey {
   pub readonly ideal: Ideal,
   pub readonly limits: Limits,
   pub readonly matches: Matches,
-  pub readonly plan: Plan?,
+  pub readonly route: BestRoute?,
 }
   claim are_matches(@matches, @records, @ideal)
-  claim (@plan is none) == (@records.day_count < @limits.shortest_stay)
-  claim if @plan is some(plan) { is_best_plan(plan, @matches, @limits) }
+  claim (@route is none) == (@records.day_count < @limits.shortest_stay)
+  claim if @route is some(best) { is_best_route(best, @matches, @limits) }
 
 pub fn Journey.new(records: Records, ideal: Ideal, limits: Limits) -> Journey {
   claim never panics
@@ -22,25 +22,25 @@ pub fn Journey.new(records: Records, ideal: Ideal, limits: Limits) -> Journey {
   claim result.records == records and result.ideal == ideal and result.limits == limits
 
   matches = Matches(records, ideal)
-  Journey { records, ideal, limits, plan: planner.plan(matches, limits), matches }
+  Journey { records, ideal, limits, route: planner.best_route(matches, limits), matches }
 }
 
 // This is empty if there's no route.
 pub fn Journey.stays(self) -> [Stay] {
-  claim if @plan is some(plan) { result == plan.stays } else { result.is_empty() }
+  claim if @route is some(best) { result == best.stays } else { result.is_empty() }
 
-  if @plan is some(plan) { plan.stays } else { [] }
+  if @route is some(best) { best.stays } else { [] }
 }
 
 pub fn Journey.town_on(self, day: Int) -> Size? {
-  claim (result is not none) == (@plan is not none and 0 <= day < @records.day_count)
+  claim (result is not none) == (@route is not none and 0 <= day < @records.day_count)
   claim if result is some(town) { town < @records.towns.size }
   claim every stay in @stays() {
     if stay.covers(day) { result == stay.town }
   }
 
   // Just one stay covers a recorded day, so the first that does is the only one.
-  prove if @plan is not none and 0 <= day < @records.day_count {
+  prove if @route is not none and 0 <= day < @records.day_count {
     @stays().count(stay => stay.covers(day)) == 1
   }
 
@@ -81,7 +81,7 @@ spec fn Journey.happy_days(self, before: Int) -> Int {
 
 // Counting day by day agrees with counting stay by stay, as far as any day of stay `at`.
 proof fn counts_agree(journey: Journey, stays: [Stay], at: Int, day: Size) {
-  require journey.plan is some(plan) and stays == plan.stays
+  require journey.route is some(best) and stays == best.stays
   require 0 <= at < stays.size and stays[at].from <= day <= stays[at].to
   claim journey.happy_days(day)
     == perfect_days(stays[..at], journey.matches)
@@ -99,44 +99,46 @@ proof fn counts_agree(journey: Journey, stays: [Stay], at: Int, day: Size) {
 
 pub fn Journey.headline(self) -> Text {
   // It promises just as many perfect days as she'd have if she lived the route, a day at a time.
-  claim if @plan is some(plan) {
-    plan.score == @happy_days(@records.day_count)
-      and result == "{plan.score.with_noun("perfect day")} out of {@records.day_count}"
+  claim if @route is some(best) {
+    best.score == @happy_days(@records.day_count)
+      and result == "{best.score.with_noun("perfect day")} out of {@records.day_count}"
   }
 
-  plan = @plan else return "No route fits"
-  proof counts_agree(self, plan.stays, plan.stays.size - 1, @records.day_count)
-  "{plan.score.with_noun("perfect day", "perfect days")} out of {@records.day_count}"
+  best = @route else return "No route fits"
+  proof counts_agree(self, best.stays, best.stays.size - 1, @records.day_count)
+  "{best.score.with_noun("perfect day", "perfect days")} out of {@records.day_count}"
 }
 
 pub fn Journey.summary(self) -> Text {
-  plan = @plan else {
+  best = @route else {
     days = Int(@records.day_count).with_noun("day", "days")
     return "These records cover only {days}, which is less than your shortest stay. Shorten it."
   }
 
-  if plan.score == 0 { return "No town ever has such a day. Try widening a range." }
+  if best.score == 0 { return "No town ever has such a day. Try widening a range." }
   home = @best_home()
-  moves = Int(plan.stays.size) - 1
+  moves = Int(best.stays.size) - 1
   if moves == 0 {
     return "Within these limits, nothing beats staying in {@town_name(home)}."
   }
 
-  "With {moves.with_noun("move", "moves")}, that’s {plan.score - @town_score(home)} more than"
+  "With {moves.with_noun("move", "moves")}, that’s {best.score - @town_score(home)} more than"
     + " staying put in {@town_name(home)}, the best single town."
 }
 
 pub fn Journey.advice_on_moves(self) -> Text {
   // If she uses all of her moves, it says what the best route with one fewer would lose.
-  claim if @plan is some(plan) and @limits.most_moves > 0 and plan.stays.size > @limits.most_moves {
-    any cost in 1..=plan.score {
-      is_best_score(plan.score - cost, @limits.most_moves - 1, @matches, @limits)
+  claim if @route is some(best)
+      and @limits.most_moves > 0
+      and best.stays.size > @limits.most_moves {
+    any cost in 1..=best.score {
+      is_best_score(best.score - cost, @limits.most_moves - 1, @matches, @limits)
         and result == "One fewer would cost {Int(cost).with_noun("perfect day", "perfect days")}."
     }
   }
 
-  plan = @plan else return "There’s no route to spend them on."
-  (scores, moves) = (plan.scores_by_moves, Int(plan.stays.size) - 1)
+  best = @route else return "There’s no route to spend them on."
+  (scores, moves) = (best.scores_by_moves, Int(best.stays.size) - 1)
   spare = Int(scores.size) - 1 - moves
   if spare > 0 {
     return "You have {spare.with_noun("move", "moves")} to spare."

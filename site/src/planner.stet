@@ -3,7 +3,7 @@ import ./layers { Choice, all_layers, are_best, is_no_better, score_from }
 import ./matches { Matches }
 import ./route { Limits, Stay, is_allowed, is_best_score, is_route, perfect_days, perfect_days_in }
 
-pub data Plan {
+pub data BestRoute {
   stays: List<Stay>,
   score: Int,
   // The best score with no moves, with at most one, and so on up to the limit.
@@ -21,7 +21,7 @@ spec fn has_real_moves(stays: [Stay]) -> Bool {
 }
 
 // No route has more perfect days, and none has as many with fewer moves.
-spec fn is_unbeaten(best: Plan, matches: Matches, limits: Limits) -> Bool {
+spec fn is_unbeaten(best: BestRoute, matches: Matches, limits: Limits) -> Bool {
   every other: List<Stay> {
     if is_route(other, matches, limits) {
       perfect_days(other, matches) <= best.score
@@ -30,8 +30,8 @@ spec fn is_unbeaten(best: Plan, matches: Matches, limits: Limits) -> Bool {
   }
 }
 
-// All that's promised of a plan.
-pub spec fn is_best_plan(best: Plan, matches: Matches, limits: Limits) -> Bool {
+// All that's promised of the route.
+pub spec fn is_best_route(best: BestRoute, matches: Matches, limits: Limits) -> Bool {
   is_route(best.stays, matches, limits)
     and best.score == perfect_days(best.stays, matches)
     and has_one_town_a_day(best.stays, matches)
@@ -41,12 +41,12 @@ pub spec fn is_best_plan(best: Plan, matches: Matches, limits: Limits) -> Bool {
     and every moves, score in best.scores_by_moves { is_best_score(score, moves, matches, limits) }
 }
 
-// There's no plan only if the records are shorter than the shortest stay.
-pub fn plan(matches: Matches, limits: Limits) -> Plan? {
+// There's no route only if the records are shorter than the shortest stay.
+pub fn best_route(matches: Matches, limits: Limits) -> BestRoute? {
   claim never panics
   claim terminates
   claim (result is none) == (matches.day_count < limits.shortest_stay)
-  claim if result is some(best) { is_best_plan(best, matches, limits) }
+  claim if result is some(best) { is_best_route(best, matches, limits) }
 
   if matches.day_count < limits.shortest_stay { return none }
   layers = all_layers(matches, limits)
@@ -68,7 +68,7 @@ pub fn plan(matches: Matches, limits: Limits) -> Plan? {
     if stays[i].town == stays[i - 1].town { route.joining_loses_nothing(stays, i, matches, limits) }
   }
 
-  Plan {
+  BestRoute {
     stays,
     score: layers[moves][0].score,
     scores_by_moves: best_scores(layers, matches, limits),

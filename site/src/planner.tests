@@ -2,7 +2,7 @@ import ./samples { sketched_matches }
 
 // Writes the best route as the number of its town for each day.
 fn towns_by_day(lines: [Text], most_moves: Size, shortest_stay: Size) -> Text? {
-  best = try plan(sketched_matches(lines), Limits { most_moves, shortest_stay })
+  best = try best_route(sketched_matches(lines), Limits { most_moves, shortest_stay })
   best.stays.map(stay => "{stay.town}".repeat(stay.length())).join("")
 }
 
@@ -17,7 +17,8 @@ test "each move is spent where it gains the most" {
 
 test "it tells what each further move would gain" {
   matches = sketched_matches(["##....", "..###.", ".....#"])
-  expect plan(matches, Limits { most_moves: 3, shortest_stay: 1 })?.scores_by_moves == [3, 5, 6, 6]
+  expect best_route(matches, Limits { most_moves: 3, shortest_stay: 1 })?.scores_by_moves
+    == [3, 5, 6, 6]
 }
 
 test "the first and the last stay have to be long enough too" {
@@ -72,6 +73,6 @@ test "it agrees with trying everything" (
     bits => List.filled_by(days, day => if (bits >> day) % 2 == 1 { "#" } else { "." }).join("")
   )
   limits = Limits { most_moves: stays - 1, shortest_stay }
-  found = plan(sketched_matches(lines), limits)
+  found = best_route(sketched_matches(lines), limits)
   expect found.map(best => (best.score, best.stays.size - 1)) == try_everything(lines, limits)
 }

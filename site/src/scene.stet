@@ -71,8 +71,8 @@ fn shade(pen: Pen, depth: F64) {
 
 // A line of tacking shows where the joined ribbon will be.
 fn Scene.paint_landing_place(self, pen: Pen) {
-  plan = @show.journey.plan else return
-  labels.paint_title(pen, @layout, joined_lane, "Your year", colors.gold, plan.score)
+  best = @show.journey.route else return
+  labels.paint_title(pen, @layout, joined_lane, "Your year", colors.gold, best.score)
   pen.begin_path()
   ribbon.add_outline(pen, @layout, joined_lane, 0, @layout.day_count)
   pen.set_line_dash([5, 6])
