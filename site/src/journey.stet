@@ -14,7 +14,7 @@ pub type Journey {
 }
   claim are_matches(@matches, @records, @ideal)
   claim (@route is none) == (@records.day_count < @limits.shortest_stay)
-  claim if @route is some(best) { is_best_route(best, @matches, @limits) }
+  claim if @route is some(best) { is_best_route(best, @matches, @limits, []) }
 
 pub fn Journey.new(records: Records, ideal: Ideal, limits: Limits) -> Journey {
   claim never panics
@@ -22,7 +22,7 @@ pub fn Journey.new(records: Records, ideal: Ideal, limits: Limits) -> Journey {
   claim result.records == records and result.ideal == ideal and result.limits == limits
 
   matches = Matches(records, ideal)
-  Journey { records, ideal, limits, route: planner.best_route(matches, limits), matches }
+  Journey { records, ideal, limits, route: planner.best_route(matches, limits, []), matches }
 }
 
 // This is empty if there's no route.
@@ -132,7 +132,7 @@ pub fn Journey.advice_on_moves(self) -> Text {
       and @limits.most_moves > 0
       and best.stays.size > @limits.most_moves {
     any cost in 1..=best.score {
-      is_best_score(best.score - cost, @limits.most_moves - 1, @matches, @limits)
+      is_best_score(best.score - cost, @limits.most_moves - 1, @matches, @limits, [])
         and result == "One fewer would cost {Int(cost).with_noun("perfect day", "perfect days")}."
     }
   }
@@ -145,7 +145,7 @@ pub fn Journey.advice_on_moves(self) -> Text {
   }
 
   if moves == 0 { return "You stay in one town throughout." }
-  gain = scores[moves] - scores[moves - 1]
+  gain = best.score - (scores[moves - 1] else return "Your plans need all of your moves.")
   "One fewer would cost {gain.with_noun("perfect day", "perfect days")}."
 }
 

@@ -1,4 +1,5 @@
 // What a route is, and the rules that every route has to keep. planner.stet finds the best one.
+import ./bindings { Binding }
 import ./matches { Matches }
 
 // Some days in one town, from day `from` up to but not including day `to`. A route is a list of
@@ -8,6 +9,13 @@ pub data Stay { town: Size, from: Size, to: Size }
 pub fn Stay.length(self) -> Int { Int(@to) - @from }
 
 pub fn Stay.covers(self, day: Int) -> Bool { @from <= day < @to }
+
+// No day of the stay is one on which her plans keep her out of its town.
+pub fn Stay.keeps(self, bindings: [Binding]) -> Bool {
+  bindings.all(
+    binding => @to <= binding.from or binding.to <= @from or not binding.bars(@town)
+  )
+}
 
 pub data Limits { most_moves: Size, shortest_stay: Size } where shortest_stay >= 1
 
@@ -25,6 +33,15 @@ pub spec fn is_route(stays: [Stay], matches: Matches, limits: Limits) -> Bool {
     and every stay in stays { is_allowed(stay, matches, limits.shortest_stay) }
 }
 
+// It's a route, and it keeps her plans too.
+pub spec fn fits(stays: [Stay], matches: Matches, limits: Limits, bindings: [Binding]) -> Bool {
+  is_route(stays, matches, limits) and every stay in stays { stay.keeps(bindings) }
+}
+
+pub spec fn none_fits(matches: Matches, limits: Limits, bindings: [Binding]) -> Bool {
+  every stays: List<Stay> { not fits(stays, matches, limits, bindings) }
+}
+
 pub spec fn perfect_days_in(stay: Stay, matches: Matches) -> Int {
   if not is_allowed(stay, matches, 0) { return 0 }
   matches.rows[stay.town][stay.from..stay.to].count(is_perfect => is_perfect)
@@ -34,17 +51,20 @@ pub spec fn perfect_days(stays: [Stay], matches: Matches) -> Int {
   stays.sum(stay => perfect_days_in(stay, matches))
 }
 
-// Some route with at most this many moves has this score, and none has a higher one.
-pub spec fn is_best_score(score: Int, moves: Int, matches: Matches, limits: Limits) -> Bool {
+// Of the routes that fit with at most this many moves, the best has this score. It's none if there
+// aren't any.
+pub spec fn is_best_score(score: Int?, moves: Int, matches: Matches, limits: Limits, bindings: [Binding]) -> Bool {
   (every stays: List<Stay> {
-    if is_route(stays, matches, limits) and stays.size <= moves + 1 {
-      perfect_days(stays, matches) <= score
+    if fits(stays, matches, limits, bindings) and stays.size <= moves + 1 {
+      score is some(best) and perfect_days(stays, matches) <= best
     }
   })
-    and any stays: List<Stay> {
-      is_route(stays, matches, limits)
-        and stays.size <= moves + 1
-        and perfect_days(stays, matches) == score
+    and if score is some(best) {
+      any stays: List<Stay> {
+        fits(stays, matches, limits, bindings)
+          and stays.size <= moves + 1
+          and perfect_days(stays, matches) == best
+      }
     }
 }
 
@@ -70,10 +90,10 @@ pub spec fn joined(stays: [Stay], i: Int) -> [Stay] {
 }
 
 // Two stays running in one town could be one stay, which would save a move.
-pub proof fn joining_loses_nothing(stays: [Stay], i: Int, matches: Matches, limits: Limits) {
-  require is_route(stays, matches, limits) and 1 <= i < stays.size
+pub proof fn joining_loses_nothing(stays: [Stay], i: Int, matches: Matches, limits: Limits, bindings: [Binding]) {
+  require fits(stays, matches, limits, bindings) and 1 <= i < stays.size
   require stays[i].town == stays[i - 1].town
-  claim is_route(joined(stays, i), matches, limits) and joined(stays, i).size == stays.size - 1
+  claim fits(joined(stays, i), matches, limits, bindings) and joined(stays, i).size == stays.size - 1
   claim perfect_days(joined(stays, i), matches) == perfect_days(stays, matches)
 
   (first, second) = (stays[i - 1], stays[i])
