@@ -3,6 +3,7 @@ import time
 import ./ideal { Band, Ideal }
 import ./journey { Journey }
 import ./matches { Matches }
+import ./plans { Plan }
 import ./route { Limits }
 import ./weather { Records, Town, Weather }
 
@@ -30,4 +31,14 @@ pub fn sketched_matches(lines: [Text]) -> Matches { Matches(sketched_records(lin
 
 pub fn sketched_journey(lines: [Text], most_moves: Size, shortest_stay: Size) -> Journey {
   Journey(sketched_records(lines), warm_days, Limits { most_moves, shortest_stay })
+}
+
+// These take days of January 2026.
+pub fn be_in(town: Str, first: Int, last: Int) -> Plan {
+  (first_day, last_day) = (date("2026-01-{first.zero_pad(2)}"), date("2026-01-{last.zero_pad(2)}"))
+  Plan { kind: :be_in, town, first_day, last_day }
+}
+
+pub fn stay_out(town: Str, first: Int, last: Int) -> Plan {
+  Plan { ..be_in(town, first, last), kind: :stay_out }
 }

@@ -1,5 +1,6 @@
 // The daily weather of several towns, over the same run of days.
 import time
+import unicode
 
 // Degrees Celsius, kilometers an hour or millimeters. It's a decimal so that a reading on the very
 // edge of a range compares exactly.
@@ -42,4 +43,19 @@ pub fn Records.date(self, day: Int) -> time.Date {
   claim time.days_between(@first_date, result) == day
 
   @first_date.plus_days(day) else panic("a recorded day is on the calendar")
+}
+
+// This is negative for a date before the records, and `day_count` or more for one after them.
+pub fn Records.day_of(self, date: time.Date) -> Int { time.days_between(@first_date, date) }
+
+// Names that differ only in case are one town.
+pub fn Records.town_named(self, name: Str) -> Size? {
+  claim if result is some(found) {
+    found < @towns.size and unicode.name_key(@towns[found].name) == unicode.name_key(name)
+  } else {
+    every town in @towns { unicode.name_key(town.name) != unicode.name_key(name) }
+  }
+
+  key = unicode.name_key(name)
+  @towns.find_where(town => unicode.name_key(town.name) == key)
 }
