@@ -2,9 +2,12 @@
 import time { Date }
 
 const months: List<Text> = [
-  "Jan", "Feb", "Mar", "Apr", "May", "Jun", "Jul", "Aug", "Sep", "Oct", "Nov", "Dec",
+  "January", "February", "March", "April", "May", "June", "July", "August", "September", "October",
+  "November", "December",
 ]
 
-pub fn month_of(date: Date) -> Text { months[date.month - 1] }
+pub fn month_of(date: Date) -> Text { months[date.month - 1].first_bytes(3) }
 
 pub fn short_date(date: Date) -> Text { "{month_of(date)} {date.day}" }
+
+pub fn long_date(date: Date) -> Text { "{months[date.month - 1]} {date.day}, {date.year}" }

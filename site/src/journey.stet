@@ -1,28 +1,59 @@
 // Everything that follows from some records and some wishes. The page shows one of these.
+import ./bindings { Binding }
+import ./calendar { long_date }
 import ./ideal { Ideal }
 import ./matches { Matches, are_matches }
+import ./obstacle { Obstacle }
 import ./planner { BestRoute, is_best_route }
-import ./route { Limits, Stay, is_best_score, perfect_days, perfect_days_in }
+import ./plans { Plans, are_bindings }
+import ./route { Limits, Stay, is_best_score, none_fits, perfect_days, perfect_days_in }
 import ./weather { Records }
 
 pub type Journey {
   pub readonly records: Records,
   pub readonly ideal: Ideal,
   pub readonly limits: Limits,
+  plans: Plans,
   pub readonly matches: Matches,
+  pub readonly bindings: List<Binding>,
   pub readonly route: BestRoute?,
+  // There's one just when there's no route.
+  obstacle: Obstacle?,
 }
-  claim are_matches(@matches, @records, @ideal)
-  claim (@route is none) == (@records.day_count < @limits.shortest_stay)
-  claim if @route is some(best) { is_best_route(best, @matches, @limits, []) }
+  claim are_matches(@matches, @records, @ideal) and are_bindings(@bindings, @plans, @records)
+  claim if @bindings.is_empty() {
+    (@route is none) == (@records.day_count < @limits.shortest_stay)
+  }
+  claim if @route is some(best) {
+    is_best_route(best, @matches, @limits, @bindings) and @obstacle is none
+  } else {
+    none_fits(@matches, @limits, @bindings)
+      and @obstacle is some(reason)
+      and obstacle.is_first(reason, @matches, @limits, @bindings)
+  }
 
-pub fn Journey.new(records: Records, ideal: Ideal, limits: Limits) -> Journey {
+pub fn Journey.new(
+  records: Records,
+  ideal: Ideal,
+  limits: Limits,
+  plans: Plans = Plans {},
+) -> Journey {
   claim never panics
   claim terminates
-  claim result.records == records and result.ideal == ideal and result.limits == limits
+  claim result.records == records
+    and result.ideal == ideal
+    and result.limits == limits
+    and result.plans == plans
 
-  matches = Matches(records, ideal)
-  Journey { records, ideal, limits, route: planner.best_route(matches, limits, []), matches }
+  (matches, bindings) = (Matches(records, ideal), plans.bindings(records))
+  best = planner.best_route(matches, limits, bindings)
+  reason: Obstacle? = if best is none { obstacle.find(matches, limits, bindings) } else { none }
+  Journey { records, ideal, limits, plans, matches, bindings, route: best, obstacle: reason }
+}
+
+// Limits that would give a route, if it's only hers that stand in the way.
+pub fn Journey.offer(self) -> Limits? {
+  if @obstacle is some(:tight_limits(limits)) { limits } else { none }
 }
 
 // This is empty if there's no route.
@@ -38,6 +69,9 @@ pub fn Journey.town_on(self, day: Int) -> Size? {
   claim every stay in @stays() {
     if stay.covers(day) { result == stay.town }
   }
+
+  // She's never in a town on a day when that would break one of her plans.
+  claim if result is some(town) { @plans.allow(@records, town, day) }
 
   // Just one stay covers a recorded day, so the first that does is the only one.
   prove if @route is not none and 0 <= day < @records.day_count {
@@ -109,13 +143,13 @@ pub fn Journey.headline(self) -> Text {
   "{best.score.with_noun("perfect day", "perfect days")} out of {@records.day_count}"
 }
 
-pub fn Journey.summary(self) -> Text {
-  best = @route else {
-    days = Int(@records.day_count).with_noun("day", "days")
-    return "These records cover only {days}, which is less than your shortest stay. Shorten it."
-  }
+const no_such_day: Text = "No town ever has such a day. Try widening a range."
 
-  if best.score == 0 { return "No town ever has such a day. Try widening a range." }
+pub fn Journey.summary(self) -> Text {
+  if @obstacle is some(reason) { return @explain(reason) }
+  best = @route else panic("there's a route unless there's an obstacle")
+  if not @bindings.is_empty() { return @cost_of_plans(best) }
+  if best.score == 0 { return no_such_day }
   home = @best_home()
   moves = Int(best.stays.size) - 1
   if moves == 0 {
@@ -126,14 +160,55 @@ pub fn Journey.summary(self) -> Text {
     + " staying put in {@town_name(home)}, the best single town."
 }
 
+fn Journey.explain(self, reason: Obstacle) -> Text {
+  match reason {
+    :short_records => {
+      days = Int(@records.day_count).with_noun("day", "days")
+      "These records cover only {days}, which is less than your shortest stay. Shorten it."
+    }
+    :closed_day(day) => "Your plans leave no town for {long_date(@records.date(day))}."
+    :tight_limits(offer) => {
+      moves = Int(offer.most_moves).with_noun("move", "moves")
+      days = Int(offer.shortest_stay).with_noun("day", "days")
+      "Your plans don’t fit your limits. They would with {moves} and a shortest stay of {days}."
+    }
+  }
+}
+
+// The best score with the same limits and no plans. Her plans never add to it.
+fn Journey.free_score(self, best: BestRoute) -> Int {
+  proved require @route == best
+  claim is_best_score(result, @limits.most_moves, @matches, @limits, []) and result >= best.score
+
+  planner.best_route(@matches, @limits, [])?.score else panic("her own route is a route")
+}
+
+fn Journey.cost_of_plans(self, best: BestRoute) -> Text {
+  proved require @route == best
+
+  free = @free_score(best)
+  if free == 0 { return "Your plans cost nothing. {no_such_day}" }
+  if free == best.score {
+    return "Your plans cost nothing. You’d have no more without them."
+  }
+
+  "Your plans cost {(free - best.score).with_noun("perfect day", "perfect days")}."
+    + " Without them, you’d have {free}."
+}
+
 pub fn Journey.advice_on_moves(self) -> Text {
-  // If she uses all of her moves, it says what the best route with one fewer would lose.
+  // If she uses all of her moves, it says what the best route with one fewer would lose, or that no
+  // such route keeps her plans.
   claim if @route is some(best)
       and @limits.most_moves > 0
       and best.stays.size > @limits.most_moves {
-    any cost in 1..=best.score {
-      is_best_score(best.score - cost, @limits.most_moves - 1, @matches, @limits, [])
-        and result == "One fewer would cost {Int(cost).with_noun("perfect day", "perfect days")}."
+    if is_best_score(none, @limits.most_moves - 1, @matches, @limits, @bindings) {
+      result == "Your plans need all of your moves."
+    } else {
+      any cost in 1..=best.score {
+        is_best_score(best.score - cost, @limits.most_moves - 1, @matches, @limits, @bindings)
+          and result == "One fewer would cost {Int(cost).with_noun("perfect day", "perfect days")}."
+      }
     }
   }
 
@@ -145,7 +220,8 @@ pub fn Journey.advice_on_moves(self) -> Text {
   }
 
   if moves == 0 { return "You stay in one town throughout." }
-  gain = best.score - (scores[moves - 1] else return "Your plans need all of your moves.")
+  fewer = scores[moves - 1] else return "Your plans need all of your moves."
+  gain = best.score - fewer
   "One fewer would cost {gain.with_noun("perfect day", "perfect days")}."
 }
 

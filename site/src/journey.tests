@@ -1,4 +1,4 @@
-import ./samples { sketched_journey }
+import ./samples { be_in, sketched_journey, stay_out }
 
 const lines: List<Text> = ["##....", "..###.", ".....#"]
 
@@ -24,6 +24,43 @@ test "the advice says what the last move is worth" {
   expect sketched_journey(lines, 2, 1).advice_on_moves() == "One fewer would cost 1 perfect day."
   expect sketched_journey(lines, 3, 1).advice_on_moves() == "You have 1 move to spare."
   expect sketched_journey(lines, 5, 1).advice_on_moves() == "You have 3 moves to spare."
+}
+
+test "while a plan is in use, the summary says what her plans cost" {
+  expect sketched_journey(lines, 1, 1, Plans { dated: [stay_out("Town 1", 3, 3)] }).summary()
+    == "Your plans cost 1 perfect day. Without them, you’d have 5."
+  expect sketched_journey(lines, 0, 1, Plans { home: "Town 1" }).summary()
+    == "Your plans cost nothing. You’d have no more without them."
+  expect sketched_journey(["..."], 0, 1, Plans { home: "Town 0" }).summary()
+    == "Your plans cost nothing. No town ever has such a day. Try widening a range."
+  expect sketched_journey(lines, 0, 1, Plans { home: "Elm" }).summary()
+    == "Within these limits, nothing beats staying in Town 1."
+}
+
+test "if her plans take every perfect day, the weather isn't blamed" {
+  expect sketched_journey(["##", ".."], 0, 1, Plans { home: "Town 1" }).summary()
+    == "Your plans cost 2 perfect days. Without them, you’d have 2."
+}
+
+test "she makes the moves that her plans need, even if they gain nothing" {
+  plans = Plans { home: "Town 0", dated: [be_in("Town 1", 2, 2)] }
+  journey = sketched_journey(["...", "..."], 2, 1, plans)
+  expect [0, 1, 2].map(day => journey.town_on(day)) == [0, 1, 0]
+  expect journey.advice_on_moves() == "Your plans need all of your moves."
+  expect sketched_journey(["...", "..."], 3, 1, plans).advice_on_moves()
+    == "You have 1 move to spare."
+}
+
+test "when no route fits, it says why, and offers limits only if they would help" {
+  visit = Plans { home: "Town 0", dated: [be_in("Town 1", 3, 3)] }
+  tight = sketched_journey(lines, 1, 3, visit)
+  expect tight.summary()
+    == "Your plans don’t fit your limits. They would with 2 moves and a shortest stay of 2 days."
+  expect tight.offer() == Limits { most_moves: 2, shortest_stay: 2 }
+  clash = sketched_journey(lines, 1, 3, Plans { ..visit, dated: [stay_out("Town 0", 5, 6)] })
+  expect (clash.summary(), clash.offer()) == ("Your plans leave no town for January 6, 2026.", none)
+  short = sketched_journey(lines, 1, 7, visit)
+  expect short.summary().starts_with("These records cover only 6 days") and short.offer() is none
 }
 
 type Few = Int where 1 <= it <= 4

@@ -24,7 +24,13 @@ pub fn score_from(day: Size, onward: [Choice?]) -> Int {
   if day < onward.size and onward[day] is some(choice) { choice.score } else { 0 }
 }
 
-spec fn is_option(stay: Stay, onward: [Choice?], matches: Matches, shortest: Int, bindings: [Binding]) -> Bool {
+spec fn is_option(
+  stay: Stay,
+  onward: [Choice?],
+  matches: Matches,
+  shortest: Int,
+  bindings: [Binding],
+) -> Bool {
   is_allowed(stay, matches, shortest) and stay.keeps(bindings) and can_end(stay.to, onward, matches)
 }
 
@@ -41,7 +47,13 @@ spec fn is_bounded(layer: [Choice?], matches: Matches) -> Bool {
 
 // There's an entry for each day that leaves room for a stay. Each choice is one that she can make,
 // and its score is right.
-spec fn is_sound(layer: [Choice?], onward: [Choice?], matches: Matches, shortest: Int, bindings: [Binding]) -> Bool {
+spec fn is_sound(
+  layer: [Choice?],
+  onward: [Choice?],
+  matches: Matches,
+  shortest: Int,
+  bindings: [Binding],
+) -> Bool {
   layer.size == matches.day_count - shortest + 1 and every day, entry in layer {
     if entry is some(choice) {
       choice.stay.from == day
@@ -51,25 +63,46 @@ spec fn is_sound(layer: [Choice?], onward: [Choice?], matches: Matches, shortest
   }
 }
 
-pub spec fn is_no_better(stay: Stay, layer: [Choice?], onward: [Choice?], matches: Matches) -> Bool {
+pub spec fn is_no_better(
+  stay: Stay,
+  layer: [Choice?],
+  onward: [Choice?],
+  matches: Matches,
+) -> Bool {
   can_begin(stay.from, layer) and worth(stay, onward, matches) <= score_from(stay.from, layer)
 }
 
-spec fn is_best(layer: [Choice?], onward: [Choice?], matches: Matches, shortest: Int, bindings: [Binding]) -> Bool {
+spec fn is_best(
+  layer: [Choice?],
+  onward: [Choice?],
+  matches: Matches,
+  shortest: Int,
+  bindings: [Binding],
+) -> Bool {
   is_sound(layer, onward, matches, shortest, bindings) and every stay: Stay {
-    if is_option(stay, onward, matches, shortest, bindings) { is_no_better(stay, layer, onward, matches) }
+    if is_option(stay, onward, matches, shortest, bindings) {
+      is_no_better(stay, layer, onward, matches)
+    }
   }
 }
 
-pub spec fn are_best(layers: [List<Choice?>], matches: Matches, shortest: Int, bindings: [Binding]) -> Bool {
-  layers.size > 0 and is_best(layers[0], [], matches, shortest, bindings) and every moves in 1..layers.size {
-    is_best(layers[moves], layers[moves - 1], matches, shortest, bindings)
-  }
+pub spec fn are_best(
+  layers: [List<Choice?>],
+  matches: Matches,
+  shortest: Int,
+  bindings: [Binding],
+) -> Bool {
+  layers.size > 0
+    and is_best(layers[0], [], matches, shortest, bindings)
+    and every moves in 1..layers.size {
+      is_best(layers[moves], layers[moves - 1], matches, shortest, bindings)
+    }
 }
 
 pub fn all_layers(matches: Matches, limits: Limits, bindings: [Binding]) -> List<List<Choice?>> {
   proved require limits.shortest_stay <= matches.day_count
-  claim result.size == limits.most_moves + 1 and are_best(result, matches, limits.shortest_stay, bindings)
+  claim result.size == limits.most_moves + 1
+    and are_best(result, matches, limits.shortest_stay, bindings)
 
   var layers: List<List<Choice?>> = [best_choices([], matches, limits.shortest_stay, bindings)]
   for moves in 0..limits.most_moves {
@@ -80,7 +113,12 @@ pub fn all_layers(matches: Matches, limits: Limits, bindings: [Binding]) -> List
 }
 
 // `onward` is empty if there are no moves left.
-fn best_choices(onward: [Choice?], matches: Matches, shortest: Size, bindings: [Binding]) -> List<Choice?> {
+fn best_choices(
+  onward: [Choice?],
+  matches: Matches,
+  shortest: Size,
+  bindings: [Binding],
+) -> List<Choice?> {
   proved require 1 <= shortest <= matches.day_count and is_bounded(onward, matches)
   claim is_best(result, onward, matches, shortest, bindings) and is_bounded(result, matches)
 
@@ -114,7 +152,13 @@ fn better(first: Choice?, second: Choice?) -> Choice? {
 
 // The best stay in one town, for each day of arrival. Arriving a day earlier adds just one new day
 // on which she could leave, so it's enough to go backward and remember the best of those.
-fn choices_in(town: Size, onward: [Choice?], matches: Matches, shortest: Size, bindings: [Binding]) -> List<Choice?> {
+fn choices_in(
+  town: Size,
+  onward: [Choice?],
+  matches: Matches,
+  shortest: Size,
+  bindings: [Binding],
+) -> List<Choice?> {
   proved require town < matches.rows.size and 1 <= shortest <= matches.day_count
   proved require is_bounded(onward, matches)
   claim is_sound(result, onward, matches, shortest, bindings)
@@ -138,7 +182,9 @@ fn choices_in(town: Size, onward: [Choice?], matches: Matches, shortest: Size, b
     }
 
     invariant every stay: Stay {
-      if stay.town == town and stay.from >= from and is_option(stay, onward, matches, shortest, bindings) {
+      if stay.town == town
+          and stay.from >= from
+          and is_option(stay, onward, matches, shortest, bindings) {
         is_no_better(stay, choices, onward, matches)
       }
     }
@@ -171,7 +217,9 @@ fn choices_in(town: Size, onward: [Choice?], matches: Matches, shortest: Size, b
 fn choice_of(stay: Stay, onward: [Choice?], matches: Matches, bindings: [Binding]) -> Choice? {
   proved require is_allowed(stay, matches, 0) and is_bounded(onward, matches)
   claim (result is not none) == (can_end(stay.to, onward, matches) and stay.keeps(bindings))
-  claim if result is some(choice) { choice.stay == stay and choice.score == worth(stay, onward, matches) }
+  claim if result is some(choice) {
+    choice.stay == stay and choice.score == worth(stay, onward, matches)
+  }
 
   if not (can_end(stay.to, onward, matches) and stay.keeps(bindings)) { return none }
   Choice { stay, score: matches.count(stay.town, stay.from, stay.to) + score_from(stay.to, onward) }

@@ -67,13 +67,20 @@ pub spec fn Plans.allow(self, records: Records, town: Int, day: Int) -> Bool {
     }
 }
 
+// The bindings rule out just what her plans do.
+pub spec fn are_bindings(bindings: [Binding], plans: Plans, records: Records) -> Bool {
+  (every binding in bindings { binding.from < records.day_count and binding.to > 0 })
+    and every town in 0..records.towns.size {
+      every day in 0..records.day_count {
+        is_open(bindings, town, day) == plans.allow(records, town, day)
+      }
+    }
+}
+
 // This is empty if no plan is in use.
 pub fn Plans.bindings(self, records: Records) -> List<Binding> {
   claim never panics
-  claim result.size <= plan_limit + 2
-  claim every town in 0..records.towns.size {
-    every day in 0..records.day_count { is_open(result, town, day) == @allow(records, town, day) }
-  }
+  claim result.size <= plan_limit + 2 and are_bindings(result, self, records)
 
   var found = @dated.filter_map(plan => plan.binding(records))
   if @home is some(name) and records.town_named(name) is some(town) {

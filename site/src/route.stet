@@ -12,9 +12,7 @@ pub fn Stay.covers(self, day: Int) -> Bool { @from <= day < @to }
 
 // No day of the stay is one on which her plans keep her out of its town.
 pub fn Stay.keeps(self, bindings: [Binding]) -> Bool {
-  bindings.all(
-    binding => @to <= binding.from or binding.to <= @from or not binding.bars(@town)
-  )
+  bindings.all(binding => @to <= binding.from or binding.to <= @from or not binding.bars(@town))
 }
 
 pub data Limits { most_moves: Size, shortest_stay: Size } where shortest_stay >= 1
@@ -53,7 +51,13 @@ pub spec fn perfect_days(stays: [Stay], matches: Matches) -> Int {
 
 // Of the routes that fit with at most this many moves, the best has this score. It's none if there
 // aren't any.
-pub spec fn is_best_score(score: Int?, moves: Int, matches: Matches, limits: Limits, bindings: [Binding]) -> Bool {
+pub spec fn is_best_score(
+  score: Int?,
+  moves: Int,
+  matches: Matches,
+  limits: Limits,
+  bindings: [Binding],
+) -> Bool {
   (every stays: List<Stay> {
     if fits(stays, matches, limits, bindings) and stays.size <= moves + 1 {
       score is some(best) and perfect_days(stays, matches) <= best
@@ -90,10 +94,17 @@ pub spec fn joined(stays: [Stay], i: Int) -> [Stay] {
 }
 
 // Two stays running in one town could be one stay, which would save a move.
-pub proof fn joining_loses_nothing(stays: [Stay], i: Int, matches: Matches, limits: Limits, bindings: [Binding]) {
+pub proof fn joining_loses_nothing(
+  stays: [Stay],
+  i: Int,
+  matches: Matches,
+  limits: Limits,
+  bindings: [Binding],
+) {
   require fits(stays, matches, limits, bindings) and 1 <= i < stays.size
   require stays[i].town == stays[i - 1].town
-  claim fits(joined(stays, i), matches, limits, bindings) and joined(stays, i).size == stays.size - 1
+  claim fits(joined(stays, i), matches, limits, bindings)
+    and joined(stays, i).size == stays.size - 1
   claim perfect_days(joined(stays, i), matches) == perfect_days(stays, matches)
 
   (first, second) = (stays[i - 1], stays[i])

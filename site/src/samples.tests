@@ -3,7 +3,7 @@ import time
 import ./ideal { Band, Ideal }
 import ./journey { Journey }
 import ./matches { Matches }
-import ./plans { Plan }
+import ./plans { Plan, Plans }
 import ./route { Limits }
 import ./weather { Records, Town, Weather }
 
@@ -29,8 +29,13 @@ pub fn sketched_records(lines: [Text]) -> Records {
 
 pub fn sketched_matches(lines: [Text]) -> Matches { Matches(sketched_records(lines), warm_days) }
 
-pub fn sketched_journey(lines: [Text], most_moves: Size, shortest_stay: Size) -> Journey {
-  Journey(sketched_records(lines), warm_days, Limits { most_moves, shortest_stay })
+pub fn sketched_journey(
+  lines: [Text],
+  most_moves: Size,
+  shortest_stay: Size,
+  plans: Plans = Plans {},
+) -> Journey {
+  Journey(sketched_records(lines), warm_days, Limits { most_moves, shortest_stay }, plans)
 }
 
 // These take days of January 2026.
