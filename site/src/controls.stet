@@ -2,6 +2,7 @@
 import browser
 import widgets/range_slider { Range }
 import ./dial { Dial, Span }
+import ./plans_control { PlansControl }
 import ./state
 import ./units { System }
 import ./weather { Measure }
@@ -35,6 +36,10 @@ pub view Controls() {
       <h2>"Your travels"</h2>
       <MovesControl/>
       <StayControl/>
+    </section>
+    <section>
+      <h2>"Your plans"</h2>
+      <PlansControl/>
     </section>
   </aside>
 }

@@ -10,6 +10,13 @@ pub const three_towns: List<(Text, Text)> = [
   ("Cove", "#..#.##.#."),
 ]
 
+// With two moves and stays of two days, every day can be perfect.
+pub const in_turn: List<(Text, Text)> = [
+  ("Ash", "###......."),
+  ("Birch", "...####..."),
+  ("Cedar", ".......###"),
+]
+
 // A `#` suits a picnic, a `?` would but has no reading for rain, and a `.` is cold and windy.
 pub fn table_of(towns: [(Text, Text)]) -> Text {
   var text = "town,date,warmth,wind,rain\n"
@@ -39,6 +46,8 @@ pub fn open_three_towns(is_animated: Bool = false) -> BrowserTab {
   open_table(table_of(three_towns), is_animated)
 }
 
+pub fn open_in_turn() -> BrowserTab { open_table(table_of(in_turn)) }
+
 // Opens the page on this weather, with two moves and stays of two days.
 pub fn open_table(text: Str, is_animated: Bool = false) -> BrowserTab {
   tab = open_blank_tab()
@@ -59,6 +68,12 @@ pub fn welcome_any_weather(tab: BrowserTab) {
 }
 
 pub fn headline(tab: BrowserTab) -> Text { tab.texts(css(".stage h2")).join("") }
+
+pub fn summary(tab: BrowserTab) -> Text { tab.texts(css(".stage hgroup p")).join("") }
+
+pub fn advice(tab: BrowserTab) -> Text { tab.texts(css(".moves small")).join("") }
+
+pub fn towns_visited(tab: BrowserTab) -> Text { tab.texts(css("tbody .town")).join(", ") }
 
 pub fn itinerary_rows(tab: BrowserTab) -> List<Text> { tab.texts(css("tbody tr:has(.town)")) }
 

@@ -45,6 +45,8 @@ pub fn Plans.remove(edit self, plan: Plan) {
   if @dated.find(plan) is some(at) { _ = @dated.remove(at) }
 }
 
+pub fn Plans.home_town(self, records: Records) -> Size? { records.town_named(try @home) }
+
 // A plan isn't in use if its town is gone, or all of its days are.
 pub fn Plan.binding(self, records: Records) -> Binding? {
   town = try records.town_named(@town)
@@ -83,7 +85,7 @@ pub fn Plans.bindings(self, records: Records) -> List<Binding> {
   claim result.size <= plan_limit + 2 and are_bindings(result, self, records)
 
   var found = @dated.filter_map(plan => plan.binding(records))
-  if @home is some(name) and records.town_named(name) is some(town) {
+  if @home_town(records) is some(town) {
     found.push(Binding { kind: :be_in, town, from: 0, to: 1 })
     found.push(Binding { kind: :be_in, town, from: records.day_count - 1, to: records.day_count })
   }

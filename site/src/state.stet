@@ -3,6 +3,7 @@ import storage
 import ./continent
 import ./dial { Span }
 import ./journey { Journey }
+import ./plans { Plans }
 import ./units { System }
 import ./weather { Measure }
 import ./wishes { Mood, MoveCount, StayLength, Wishes }
@@ -13,6 +14,8 @@ live saved_seed = storage.slot("seed", u32(1))
 live saved_pasted = storage.slot("pasted", Pasted {})
 live saved_draft = storage.slot<Pasted?>("draft", none)
 live wants_pasted = storage.slot("wants_pasted", false)
+live continent_plans = storage.slot("continent_plans", Plans {})
+live pasted_plans = storage.slot("pasted_plans", Plans {})
 
 pub live wishes: Wishes = @saved_wishes.value
 pub live pasted: Pasted = @saved_pasted.value
@@ -31,7 +34,9 @@ pub live shown_world: World = if @shows_pasted and @pasted_world is some(own) {
   @invented_world
 }
 
-pub live journey = Journey(@shown_world.records, @wishes.ideal(), @wishes.limits())
+pub live plans: Plans = if @shows_pasted { @pasted_plans.value } else { @continent_plans.value }
+
+pub live journey = Journey(@shown_world.records, @wishes.ideal(), @wishes.limits(), plans: @plans)
 
 pub fn set_span(measure: Measure, span: Span) {
   @saved_wishes.change(it => it.spans.of(measure) = span)
@@ -45,9 +50,16 @@ pub fn set_most_moves(moves: MoveCount) { @saved_wishes.change(it => it.most_mov
 
 pub fn set_shortest_stay(days: StayLength) { @saved_wishes.change(it => it.shortest_stay = days) }
 
+fn change_plans<R: Owned>(change: pure fn(edit Plans) -> R) -> R {
+  if @shows_pasted { @pasted_plans.change(change) } else { @continent_plans.change(change) }
+}
+
+pub fn set_home(town: Text?) { change_plans(it => it.home = copy town) }
+
 pub fn show_pasted(is_shown: Bool) { @wants_pasted.set(is_shown) }
 
 pub fn invent_continent() {
+  @continent_plans.set(Plans {})
   @saved_seed.set(@saved_seed.value +% 1)
   show_pasted(false)
 }
