@@ -1,5 +1,5 @@
-.controls { grid-area: controls; display: grid; gap: 1.4rem; }
-section { display: grid; gap: 1.15rem; }
+.controls { grid-area: controls; display: grid; gap: 1.1rem; }
+section { display: grid; gap: 0.8rem; }
 
 .moods { display: flex; flex-wrap: wrap; gap: 0.35rem; }
 .moods button { border-radius: 1rem; }
@@ -18,8 +18,9 @@ section { display: grid; gap: 1.15rem; }
 .bars span { flex: 1; border-radius: 2px 2px 0 0; background: var(--line); }
 .bars .lit { background: var(--tint); }
 
+/* If her plans make the panel taller than the window, it scrolls until the last is in sight. */
 @media (min-height: 46rem) {
-  .controls { position: sticky; top: 1rem; }
+  .controls { position: sticky; top: min(1rem, 100dvh - var(--controls-height) - 1rem); }
 }
 
 /* On a phone, the controls are a strip along the bottom, so that she can watch the days bloom as she drags. */

@@ -14,6 +14,7 @@ pub var panel_height = 0.0
 pub view Controls() {
   <aside
     class="controls panel"
+    style.--controls-height="{@panel_height}px"
     on.mount={
       ResizeObserver(_ => @panel_height = element.get_bounding_client_rect().height)
         .observe(element)

@@ -1,5 +1,6 @@
 // Steps that the page tests share.
 import test_tabs { BrowserTab, css, open_blank_tab }
+import ./plans { Plan }
 import ./samples { date }
 
 // With two moves and stays of two days, the best route is Ash for 3 days, Cove for 4 and Birch for
@@ -41,6 +42,24 @@ pub fn paste(tab: BrowserTab, text: Str) {
   tab.type("Daily weather", "")
   tab.paste("Daily weather", text)
 }
+
+pub fn change_text(tab: BrowserTab, text: Str) {
+  paste(tab, text)
+  tab.click("Chase this weather")
+}
+
+pub fn add_plan(tab: BrowserTab, plan: Plan) {
+  tab.click("Add a plan")
+  tab.type("Plan to", plan.kind.label)
+  tab.type("Which town", plan.town)
+  tab.type("First day", "{plan.first_day}")
+  tab.type("Last day", "{plan.last_day}")
+  tab.click("Add this plan")
+}
+
+pub fn remove_first_plan(tab: BrowserTab) { tab.click(css(".plans li:first-child button")) }
+
+pub fn listed_plans(tab: BrowserTab) -> List<Text> { tab.texts(css(".plans li p")) }
 
 pub fn open_three_towns(is_animated: Bool = false) -> BrowserTab {
   open_table(table_of(three_towns), is_animated)

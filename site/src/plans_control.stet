@@ -1,8 +1,20 @@
-// The part of the panel in which she chooses a home.
+// The part of the panel that has her home and lists her dated plans.
+import icons { Icon }
+import ./calendar { date_span }
+import ./plan_dialog { AddPlanButton }
+import ./plans { Plan }
 import ./state
 
 pub view PlansControl() {
-  <div class="plans"><Home/></div>
+  <div class="plans">
+    <Home/>
+    <AddPlanButton/>
+    if not state.plans.dated.is_empty() {
+      <ul aria-label="Dated plans">
+        for i, plan in state.plans.dated key i { <PlanRow plan={plan}/> }
+      </ul>
+    }
+  </div>
 }
 
 view Home() {
@@ -26,4 +38,39 @@ view Home() {
       }
     </select>
   </label>
+}
+
+view PlanRow(plan: Plan) {
+  live records = state.shown_world.records
+  live town = @records.town_named(plan.town)
+  live name: Text = if @town is some(at) { @records.towns[at].name } else { plan.town }
+  live dates = date_span(plan.first_day, plan.last_day)
+  live is_idle = plan.binding(@records) is none
+
+  fn remove() {
+    state.remove_plan(plan)
+    Window.focus("add-plan")
+  }
+
+  <li class.idle={@is_idle}>
+    <p>
+      <span>"{plan.kind.label} {@name}"</span>
+      " "
+      <small>{@dates}</small>
+      if @is_idle {
+        " "
+        <small>
+          <b>"Not in use:"</b>
+          if @town is none { " its town is gone." } else { " its days are gone." }
+        </small>
+      }
+    </p>
+    <button
+      class="ghost icon"
+      aria-label="Remove {plan.kind.label} {@name}, {@dates}"
+      on.click={remove()}
+    >
+      <Icon name={icons.x}/>
+    </button>
+  </li>
 }

@@ -1,14 +1,11 @@
-import test_tabs { BrowserTab, css, open_tab }
+import test_tabs { css, open_tab }
 import ./driver {
-  advice, headline, in_turn, itinerary_rows, open_in_turn, paste, summary, table_of, towns_visited,
+  add_plan, advice, change_text, headline, in_turn, itinerary_rows, listed_plans, open_in_turn,
+  remove_first_plan, summary, table_of, towns_visited,
 }
+import ./samples { be_in, stay_out }
 
 with test_tabs
-
-fn change_text(tab: BrowserTab, text: Str) {
-  paste(tab, text)
-  tab.click("Chase this weather")
-}
 
 test "the route starts and ends at home, and the page says what that costs" {
   tab = open_in_turn()
@@ -31,10 +28,11 @@ test "the continent and her towns each have their own plans, and a new continent
   tab.click("Continent")
   expect tab.value("Home") == ""
   tab.type("Home", "Beleth")
+  add_plan(tab, stay_out("Maray", 1, 31))
   tab.reload()
   expect towns_visited(tab).starts_with("Beleth, ") and towns_visited(tab).ends_with(", Beleth")
   tab.click("New continent")
-  expect tab.value("Home") == "" and summary(tab).starts_with("With ")
+  expect tab.value("Home") == "" and listed_plans(tab) == [] and summary(tab).starts_with("With ")
   tab.click("Your towns")
   expect (tab.value("Home"), headline(tab)) == ("Ash", "7 perfect days out of 10")
 }
@@ -48,4 +46,82 @@ test "home follows its town's name and the records' ends, and waits if its town 
   change_text(tab, table_of([("Birch", "...#########"), ("ASH", "###")]))
   expect tab.value("Home") == "ASH"
   expect itinerary_rows(tab)[2] == "ASH Jan 11 – Jan 12 0 of 2"
+}
+
+test "a day that she must be in a town is part of a longer stay" {
+  tab = open_in_turn()
+  add_plan(tab, be_in("Cedar", 5, 5))
+  expect listed_plans(tab) == ["Be in Cedar Jan 5, 2026"]
+  expect (headline(tab), towns_visited(tab)) == ("6 perfect days out of 10", "Ash, Cedar")
+  expect summary(tab).starts_with("Your plans cost 4 perfect days.")
+  tab.type("Most moves", "3")
+  expect headline(tab) == "8 perfect days out of 10"
+  expect itinerary_rows(tab) == [
+    "Ash Jan 1 – Jan 3 3 of 3",
+    "Cedar Jan 4 – Jan 5 0 of 2",
+    "Birch Jan 6 – Jan 7 2 of 2",
+    "Cedar Jan 8 – Jan 10 3 of 3",
+  ]
+  expect advice(tab) == "One fewer would cost 2 perfect days."
+}
+
+test "the route goes round the days that she stays out of a town, which keeps its count" {
+  set_time_limit(120s)
+  tab = open_in_turn()
+  add_plan(tab, stay_out("Birch", 4, 5))
+  expect headline(tab) == "8 perfect days out of 10"
+  tab.click("Download")
+  expect tab.downloads()[0].text().lines() == [
+    "Town,First day,Last day,Days,Perfect days",
+    "Ash,2026-01-01,2026-01-05,5,3",
+    "Birch,2026-01-06,2026-01-07,2,2",
+    "Cedar,2026-01-08,2026-01-10,3,3",
+  ]
+  expect tab.name_of(css("#ribbons")).contains("Birch has 4.")
+
+  remove_first_plan(tab)
+  add_plan(tab, stay_out("Birch", 1, 10))
+  expect (headline(tab), towns_visited(tab)) == ("6 perfect days out of 10", "Ash, Cedar")
+
+  remove_first_plan(tab)
+  add_plan(tab, stay_out("Ash", 4, 10))
+  expect headline(tab) == "10 perfect days out of 10"
+  expect summary(tab).starts_with("Your plans cost nothing.")
+}
+
+test "a plan is kept, follows its town's name, and binds whichever of its days are there" {
+  set_time_limit(120s)
+  tab = open_in_turn()
+  add_plan(tab, be_in("Cedar", 5, 10))
+  expect headline(tab) == "6 perfect days out of 10"
+  tab.reload()
+  expect headline(tab) == "6 perfect days out of 10"
+  change_text(tab, table_of([("CEDAR", in_turn[2].1), in_turn[0], in_turn[1]]))
+  expect (headline(tab), towns_visited(tab)) == ("6 perfect days out of 10", "Ash, CEDAR")
+
+  change_text(tab, table_of(in_turn[..2]))
+  expect listed_plans(tab) == ["Be in Cedar Jan 5 – Jan 10, 2026 Not in use: its town is gone."]
+  expect headline(tab) == "7 perfect days out of 10" and summary(tab).starts_with("With 1 move")
+  change_text(tab, table_of(in_turn))
+  expect headline(tab) == "6 perfect days out of 10"
+
+  change_text(tab, table_of(in_turn.map(((name, marks)) => (name, "{marks.first_bytes(8)}"))))
+  expect headline(tab) == "4 perfect days out of 8"
+  expect listed_plans(tab) == ["Be in Cedar Jan 5 – Jan 10, 2026"]
+  change_text(tab, table_of(in_turn).replace("2026", "2027"))
+  expect listed_plans(tab) == ["Be in Cedar Jan 5 – Jan 10, 2026 Not in use: its days are gone."]
+  expect headline(tab) == "10 perfect days out of 10"
+}
+
+test "two tabs keep each other's plans, and each removes just the one that she picks" {
+  (one, other) = (open_in_turn(), open_tab("/"))
+  one.click("Add a plan")
+  add_plan(other, stay_out("Birch", 4, 5))
+  other.type("Home", "Ash")
+  one.click("Add this plan")
+  add_plan(other, stay_out("Cedar", 1, 1))
+  one.click("Remove Be in Ash, Jan 1 – Jan 10, 2026")
+  expect listed_plans(other)
+    == ["Stay out of Birch Jan 4 – Jan 5, 2026", "Stay out of Cedar Jan 1, 2026"]
+  expect one.value("Home") == "Ash"
 }

@@ -3,7 +3,7 @@ import storage
 import ./continent
 import ./dial { Span }
 import ./journey { Journey }
-import ./plans { Plans }
+import ./plans { Plan, Plans, Refusal }
 import ./units { System }
 import ./weather { Measure }
 import ./wishes { Mood, MoveCount, StayLength, Wishes }
@@ -55,6 +55,13 @@ fn change_plans<R: Owned>(change: pure fn(edit Plans) -> R) -> R {
 }
 
 pub fn set_home(town: Text?) { change_plans(it => it.home = copy town) }
+
+pub fn add_plan(plan: Plan) -> Refusal? {
+  records = @shown_world.records
+  change_plans(it => it.add(plan, records))
+}
+
+pub fn remove_plan(plan: Plan) { change_plans(it => it.remove(plan)) }
 
 pub fn show_pasted(is_shown: Bool) { @wants_pasted.set(is_shown) }
 

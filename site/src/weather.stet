@@ -45,6 +45,8 @@ pub fn Records.date(self, day: Int) -> time.Date {
   @first_date.plus_days(day) else panic("a recorded day is on the calendar")
 }
 
+pub fn Records.last_date(self) -> time.Date { @date(@day_count - 1) }
+
 // This is negative for a date before the records, and `day_count` or more for one after them.
 pub fn Records.day_of(self, date: time.Date) -> Int { time.days_between(@first_date, date) }
 
