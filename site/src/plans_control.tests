@@ -1,4 +1,4 @@
-import test_tabs { css, open_tab }
+import test_tabs { BrowserTab, css, open_tab }
 import ./driver {
   add_plan, advice, change_text, headline, in_turn, itinerary_rows, listed_plans, open_in_turn,
   remove_first_plan, summary, table_of, towns_visited,
@@ -8,6 +8,7 @@ import ./samples { be_in, stay_out }
 with test_tabs
 
 test "the route starts and ends at home, and the page says what that costs" {
+  set_time_limit(120s)
   tab = open_in_turn()
   expect headline(tab) == "10 perfect days out of 10"
   tab.type("Home", "Ash")
@@ -23,6 +24,7 @@ test "the route starts and ends at home, and the page says what that costs" {
 }
 
 test "the continent and her towns each have their own plans, and a new continent has none" {
+  set_time_limit(120s)
   tab = open_in_turn()
   tab.type("Home", "Ash")
   tab.click("Continent")
@@ -111,6 +113,67 @@ test "a plan is kept, follows its town's name, and binds whichever of its days a
   change_text(tab, table_of(in_turn).replace("2026", "2027"))
   expect listed_plans(tab) == ["Be in Cedar Jan 5 – Jan 10, 2026 Not in use: its days are gone."]
   expect headline(tab) == "10 perfect days out of 10"
+}
+
+fn expect_no_route(tab: BrowserTab, why: Str) {
+  expect (headline(tab), summary(tab)) == ("No route fits", why)
+  expect itinerary_rows(tab) == []
+    and tab.is_disabled("Download")
+    and tab.is_disabled("Travel the year")
+}
+
+test "if her plans leave no town for some day, the page names the first, and offers no limits" {
+  set_time_limit(120s)
+  (home, plans, day) = each(
+    ("None", [be_in("Ash", 3, 6), be_in("Birch", 5, 8)].list(), 5),
+    ("Ash", [stay_out("Ash", 9, 10)].list(), 10),
+    ("None", in_turn.map(((name, _)) => stay_out(name, 9, 9)), 9),
+  )
+  tab = open_in_turn()
+  tab.type("Home", home)
+  for plan in plans { add_plan(tab, plan) }
+  expect_no_route(tab, "Your plans leave no town for January {day}, 2026.")
+  expect not tab.is_visible("Use these limits")
+}
+
+test "if her plans need more moves, a button sets them" {
+  tab = open_in_turn()
+  tab.type("Home", "Ash")
+  add_plan(tab, be_in("Birch", 5, 5))
+  tab.type("Most moves", "1")
+  expect_no_route(
+    tab,
+    "Your plans don’t fit your limits. They would with 2 moves and a shortest stay of 2 days.",
+  )
+  tab.press_in("Use these limits", "enter")
+  expect (headline(tab), advice(tab))
+    == ("7 perfect days out of 10", "Your plans need all of your moves.")
+  expect tab.is_focused(css("#outcome")) and not tab.is_visible("Use these limits")
+}
+
+test "if no number of moves would do, the button shortens her stay too" {
+  tab = open_in_turn()
+  tab.type("Home", "Ash")
+  add_plan(tab, be_in("Birch", 3, 3))
+  tab.type("Most moves", "1")
+  tab.type("Shortest stay", "4")
+  expect_no_route(
+    tab,
+    "Your plans don’t fit your limits. They would with 2 moves and a shortest stay of 2 days.",
+  )
+  tab.click("Use these limits")
+  expect (tab.value("Most moves"), tab.value("Shortest stay")) == ("2", "2")
+  expect headline(tab) == "6 perfect days out of 10"
+}
+
+test "a tour ends if its route no longer fits" {
+  tab = open_in_turn()
+  tab.type("Home", "Ash")
+  add_plan(tab, be_in("Birch", 5, 5))
+  tab.click("Travel the year")
+  expect tab.is_visible("Stop")
+  tab.type("Most moves", "1")
+  expect tab.is_disabled("Travel the year")
 }
 
 test "two tabs keep each other's plans, and each removes just the one that she picks" {

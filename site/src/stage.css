@@ -1,5 +1,6 @@
 .stage { grid-area: stage; display: grid; grid-template-columns: minmax(0, 1fr); gap: 0.6rem; }
 .stage h2 { font-size: clamp(1.6rem, 3vw, 2.3rem); line-height: 1.15; color: var(--gold); }
+.offer { justify-self: start; }
 
 /* The card sticks only within this, so it never rides up over the headline. */
 .days { display: flex; flex-direction: column; gap: inherit; }

@@ -7,13 +7,14 @@ import ./layout { Layout }
 import ./pen { fresh_pen }
 import ./playback
 import ./postcard { Postcard }
+import ./route { Limits }
 import ./scene { Scene }
 import ./state
 
 pub view Stage() {
   <section class="stage">
     <header>
-      <hgroup role="status">
+      <hgroup id="outcome" role="status" tabindex="-1">
         <h2>{state.journey.headline()}</h2>
         <p>{state.journey.summary()}</p>
       </hgroup>
@@ -21,9 +22,18 @@ pub view Stage() {
         <Icon name={icons.rotate_ccw}/>"Replay"
       </button>
     </header>
+    if state.journey.offer() is some(limits) {
+      <button class="primary offer" on.click={accept_offer(limits)}>"Use these limits"</button>
+    }
     <div class="days"><Ribbons/><Postcard/></div>
     <Legend/>
   </section>
+}
+
+// The button goes once it's pressed, so the headline takes the focus.
+fn accept_offer(limits: Limits) {
+  state.set_limits(limits)
+  Window.focus("outcome")
 }
 
 view Ribbons() {

@@ -4,6 +4,7 @@ import ./continent
 import ./dial { Span }
 import ./journey { Journey }
 import ./plans { Plan, Plans, Refusal }
+import ./route { Limits }
 import ./units { System }
 import ./weather { Measure }
 import ./wishes { Mood, MoveCount, StayLength, Wishes }
@@ -49,6 +50,13 @@ pub fn set_system(system: System) { @saved_wishes.change(it => it.switch_to(syst
 pub fn set_most_moves(moves: MoveCount) { @saved_wishes.change(it => it.most_moves = moves) }
 
 pub fn set_shortest_stay(days: StayLength) { @saved_wishes.change(it => it.shortest_stay = days) }
+
+pub fn set_limits(limits: Limits) {
+  @saved_wishes.change(it => {
+    it.most_moves = limits.most_moves
+    it.shortest_stay = limits.shortest_stay
+  })
+}
 
 fn change_plans<R: Owned>(change: pure fn(edit Plans) -> R) -> R {
   if @shows_pasted { @pasted_plans.change(change) } else { @continent_plans.change(change) }
