@@ -25,3 +25,8 @@ pub fn Binding.bars(self, town: Int) -> Bool {
 pub fn is_open(bindings: [Binding], town: Int, day: Int) -> Bool {
   bindings.all(binding => not (binding.covers(day) and binding.bars(town)))
 }
+
+// Whether she has to be in this town on this day. If her plans clash, it may not be open as well.
+pub fn is_held(bindings: [Binding], town: Int, day: Int) -> Bool {
+  bindings.any(binding => binding.covers(day) and binding.kind == :be_in and binding.town == town)
+}

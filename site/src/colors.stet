@@ -8,6 +8,7 @@ pub const soft_ink = "#a9afd3"
 pub const gold = "#f4c86a"
 pub const rain = "#6f9be8"
 pub const warmth = "#ffab87"
+pub const barred = "#ff6b6b"
 pub const petal = "#fff8f0"
 pub const pollen = "#e9a82f"
 

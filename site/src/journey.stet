@@ -1,5 +1,5 @@
 // Everything that follows from some records and some wishes. The page shows one of these.
-import ./bindings { Binding }
+import ./bindings { Binding, is_held }
 import ./calendar { long_date }
 import ./ideal { Ideal }
 import ./matches { Matches, are_matches }
@@ -223,6 +223,17 @@ pub fn Journey.advice_on_moves(self) -> Text {
   fewer = scores[moves - 1] else return "Your plans need all of your moves."
   gain = best.score - fewer
   "One fewer would cost {gain.with_noun("perfect day", "perfect days")}."
+}
+
+// What her plans say about being in this town on this day, if anything.
+pub fn Journey.plan_note(self, town: Size, day: Size) -> Text? {
+  barring = @bindings.filter(binding => binding.covers(day) and binding.bars(town))
+  if is_held(@bindings, town, day) {
+    return if barring.is_empty() { "A plan holds you here." } else { "A plan holds you here, but another keeps you out." }
+  }
+
+  if barring.any(binding => binding.kind == :stay_out) { return "You plan to stay out of here." }
+  "A plan keeps you out: you’re due in {@town_name((try barring.first()).town)}."
 }
 
 pub fn Journey.town_scores(self) -> Text {

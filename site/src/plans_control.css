@@ -1,5 +1,5 @@
 .plans { display: grid; grid-template-columns: minmax(0, 1fr) auto; align-items: center; gap: 0.5rem; }
-.home { grid-template-columns: auto minmax(0, 1fr); align-items: center; gap: 0.5rem; font: inherit; }
+.home { display: flex; align-items: center; gap: 0.5rem; font: inherit; }
 .home select { width: 100%; min-width: 0; text-overflow: ellipsis; }
 
 ul { grid-column: 1 / -1; display: grid; gap: 0.25rem; margin: 0; padding: 0; list-style: none; }

@@ -20,8 +20,12 @@
   min-height: 2.8rem;
 }
 
+/* This leaves room for a note, so that the card doesn't jump from one day to the next. */
+.planned { min-height: 3.9rem; row-gap: 0; }
+
 p { display: grid; line-height: 1.3; }
 .hint { grid-column: 1 / -1; color: var(--soft-ink); }
+.note { grid-column: 1 / -1; display: block; overflow: hidden; font-size: 0.8rem; text-overflow: ellipsis; white-space: nowrap; }
 .perfect { color: var(--gold); }
 .spoiler small { color: #ff9d9d; }
 b { font-variant-numeric: tabular-nums; }
@@ -42,6 +46,7 @@ strong {
 @media (max-width: 40rem) {
   .postcard { flex-direction: column; align-items: stretch; padding: 0.5rem 0.75rem; }
   .message { grid-template-columns: repeat(3, minmax(0, 1fr)); min-height: 4rem; }
+  .planned { min-height: 4.8rem; }
   .place { grid-column: 1 / -1; display: flex; align-items: baseline; gap: 0.6rem; }
   small { font-size: 0.72rem; white-space: nowrap; }
 }

@@ -22,7 +22,11 @@ table verdict(measure: Measure, fit: Fit) -> Str {
 
 pub view Postcard() {
   <div class="postcard" style.--controls-height="{controls.panel_height}px">
-    <div class="message" aria-live={if cursor.is_touring { "off" } else { "polite" }}>
+    <div
+      class="message"
+      class.planned={not state.journey.bindings.is_empty()}
+      aria-live={if cursor.is_touring { "off" } else { "polite" }}
+    >
       if cursor.spot is some(spot)
           and (spot.town else state.journey.town_on(spot.day)) is some(town) {
         <Day day={spot.day} town={town}/>
@@ -76,4 +80,5 @@ view Day(day: Size, town: Size) {
       <small>"{measure.label}: {verdict(measure, fit)}"</small>
     </p>
   }
+  if state.journey.plan_note(town, day) is some(note) { <p class="note">{note}</p> }
 }

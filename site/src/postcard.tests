@@ -1,5 +1,6 @@
 import test_tabs { BrowserTab, css, wait }
-import ./driver { day_x, joined_y, open_table, open_three_towns, town_y }
+import ./driver { add_plan, day_x, joined_y, open_in_turn, open_table, open_three_towns, town_y }
+import ./samples { be_in, stay_out }
 
 with test_tabs
 
@@ -82,4 +83,27 @@ test "a reading that's just out of its range isn't rounded into it" {
   expect tab.texts(css(".wind output, .rain output")) == ["up to 10 mph", "none at all"]
   tab.press_in(css("#ribbons"), "down")
   expect lines(tab)[2..] == ["10.004 mph Wind: too strong", "0.0002 in Rain: too wet"]
+}
+
+test "the card says when a plan holds her in its town, or keeps her out" {
+  set_time_limit(120s)
+  tab = open_in_turn()
+  tab.type("Home", "Ash")
+  add_plan(tab, stay_out("Birch", 4, 5))
+  add_plan(tab, be_in("Birch", 5, 6))
+  for (town, day, note) in [
+    (1, 3, "You plan to stay out of here."),
+    (1, 4, "A plan holds you here, but another keeps you out."),
+    (1, 5, "A plan holds you here."),
+    (2, 5, "A plan keeps you out: you’re due in Birch."),
+    (0, 9, "A plan holds you here."),
+    (1, 6, ""),
+    (0, 3, ""),
+  ] {
+    tab.point_at(css("#ribbons"), day_x(tab, day), town_y(town))
+    expect lines(tab)[4..].join("") == note
+  }
+
+  tab.point_at(css("#ribbons"), day_x(tab, 3), town_y(1))
+  expect lines(tab)[0] == "Birch Jan 4, a perfect day"
 }

@@ -132,7 +132,7 @@ fn Ribbon.paint_flower(self, pen: Pen, day: Int) {
 
 // Splits a piece into runs of days that are alike, since neighbors that are painted apart show a
 // seam.
-fn runs<T: Equal>(piece: Stay, kind_of: fn(Int) -> T) -> List<(Int, Int)> {
+pub fn runs<T: Equal>(piece: Stay, kind_of: fn(Int) -> T) -> List<(Int, Int)> {
   var found = List<(Int, Int)>(), start: Int = piece.from
   for end in piece.from + 1..=piece.to {
     if end == piece.to or kind_of(end) != kind_of(start) {

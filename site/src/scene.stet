@@ -6,6 +6,7 @@ import ./flowers { Flowers }
 import ./geometry { ease }
 import ./labels
 import ./layout { Lane, Layout, Spot, joined_lane }
+import ./marks
 import ./pen { Pen, fill_with, stroke_with }
 import ./ribbon { Ribbon }
 import ./route { Stay }
@@ -39,7 +40,8 @@ fn Scene.paint_name(self, pen: Pen, town: Size) {
 
 fn Scene.paint_town(self, pen: Pen, town: Size) {
   lane = @layout.lane(town)
-  @ribbon(Stay { town, from: 0, to: @layout.day_count }, lane).paint(pen)
+  whole = @ribbon(Stay { town, from: 0, to: @layout.day_count }, lane)
+  whole.paint(pen)
 
   // The days that she spends elsewhere fall into shade as the thread is sewn.
   pen.begin_path()
@@ -51,6 +53,7 @@ fn Scene.paint_town(self, pen: Pen, town: Size) {
 
   ribbon.add_outline(pen, @layout, lane.padded(), left_on, @layout.day_count)
   shade(pen, 0.36 * @show.sewn())
+  marks.paint(pen, whole, @show.journey.bindings)
 }
 
 fn Scene.paint_gap(self, pen: Pen, stay: Stay, flown: F64) {
@@ -88,6 +91,7 @@ fn Scene.paint_piece(self, pen: Pen, stay: Stay, flown: F64) {
   if flown < 1.0 { piece.raise(pen, (pi * flown).sin()) }
   piece.paint(pen)
   piece.paint_hem(pen)
+  marks.paint(pen, piece, @show.journey.bindings)
   pen.global_alpha = ease((flown - 0.95) / 0.05)
   labels.paint_caption(pen, @layout, stay, @show.journey.town_name(stay.town))
   pen.restore()

@@ -22,7 +22,14 @@ canvas { display: block; width: 100%; cursor: crosshair; touch-action: pan-y pin
 .thread { color: var(--gold); }
 .warmth { color: var(--warmth); }
 .rain { color: var(--rain); }
-.hole { width: 1.2rem; height: 0.8rem; border-inline: 0.45rem solid #454d8c; }
+.legend span { width: 1.2rem; height: 0.9rem; }
+.hole { border-inline: 0.45rem solid #454d8c; }
+.held { border: solid var(--ink); border-width: 3px 1px; border-radius: 2px; }
+
+.barred {
+  border: 1px solid #ff6b6b;
+  background: repeating-linear-gradient(135deg, #ff6b6b 0 1px, transparent 1px 5px);
+}
 
 @media (prefers-reduced-motion: reduce) {
   .replay { display: none; }

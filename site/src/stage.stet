@@ -107,5 +107,7 @@ view Legend() {
     <li><Icon name={icons.activity} class="warmth"/>"warmth"</li>
     <li><Icon name={icons.tally_3} class="rain"/>"rain"</li>
     <li><span class="hole"></span>"a missing reading"</li>
+    <li><span class="held"></span>"where you must be"</li>
+    <li><span class="barred"></span>"where you can’t be"</li>
   </ul>
 }
