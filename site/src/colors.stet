@@ -2,6 +2,7 @@
 
 pub const night = "#10132b"
 pub const cloth = "#232850"
+pub const hole = "#f0f0f0"
 pub const land = "#2b3560"
 pub const ink = "#f3efe6"
 pub const soft_ink = "#a9afd3"

@@ -3,7 +3,7 @@
 import browser
 import ./colors
 import ./flowers { Flowers }
-import ./geometry { Point }
+import ./geometry { Point, mix }
 import ./layout { Lane, Layout }
 import ./pen { Pen, add_dot, fill_dot, fill_with, stroke_with }
 import ./route { Stay }
@@ -25,6 +25,7 @@ pub fn Ribbon.paint(self, pen: Pen) {
   @paint_rain(pen)
   @paint_warmth(pen)
   @paint_light(pen)
+  @paint_holes(pen)
   for day in @piece.from..@piece.to {
     if @blooms[day] > 0.0 { @paint_flower(pen, day) }
   }
@@ -68,6 +69,27 @@ fn Ribbon.paint_cloth(self, pen: Pen) {
   }
 
   fill_with(pen, colors.cloth)
+}
+
+// Columns of pale dots tell a hole from dull cloth, even if it's narrower than one of them.
+fn Ribbon.paint_holes(self, pen: Pen) {
+  pen.begin_path()
+  for (from, to) in runs(@piece, day => @days[day].is_complete()) {
+    if @days[from].is_complete() { continue }
+    (left, right) = (@layout.x(from), @layout.x(to))
+    columns = ((right - left) / 7.0).round().to_int_clamped(1, 1000)
+    for column in 0..columns {
+      x = mix(left, right, (F64(column) + 0.5) / F64(columns))
+      pen.move_to(x, @lane.y(x, 0.0))
+      pen.line_to(x, @lane.y(x, 1.0))
+    }
+  }
+
+  pen.save()
+  pen.line_cap = :butt
+  pen.set_line_dash([2.5, 3.5])
+  stroke_with(pen, colors.hole, 2.0)
+  pen.restore()
 }
 
 // Rain hangs from the top edge, and reaches halfway down at 30 mm.

@@ -1,14 +1,22 @@
 import test_tabs { BrowserTab, TestColor, css, wait }
 import ./driver {
-  day_x, headline, joined_y, open_table, open_three_towns, town_y, welcome_any_weather,
+  add_plan, dawn_x, day_x, headline, joined_y, open_table, open_three_towns, table_of, town_y,
+  welcome_any_weather,
 }
+import ./samples { stay_out }
 
 with test_tabs
+
+// Only the dots in a hole are pale and gray.
+fn is_dot(color: TestColor) -> Bool {
+  dimmest = min(color.r, min(color.g, color.b))
+  dimmest > 130 and max(color.r, max(color.g, color.b)) - dimmest < 20
+}
 
 // Ash is blue, Birch is pink and Cove is green. A `.` is unlit cloth, and a `?` is a hole.
 fn mark_for(color: TestColor) -> Text {
   brightest = max(color.r, max(color.g, color.b))
-  if color.a < 128 { return "?" }
+  if color.a < 128 or is_dot(color) { return "?" }
   if brightest < 100 { return "." }
   if brightest == color.b { "A" } else if brightest == color.r { "B" } else { "C" }
 }
@@ -79,17 +87,36 @@ test "every kind of gap is a hole, and counts for nothing when any weather would
   expect ribbon_at(tab, joined_y) == "A????????A"
 }
 
-// How far down Ash's ribbon there's paint on a day, from 0 at its top edge to 1 at its bottom.
+// The bright dots down a line through the upper half of Ash's ribbon.
+fn dots_at(tab: BrowserTab, x: F64) -> Int {
+  are_dots = List.filled_by(18, step => {
+    color = tab.color_at(css("#ribbons"), x, town_y(0) - 24.0 + F64(step))
+    is_dot(color) and color.a > 200
+  })
+
+  List.filled_by(17, step => are_dots[step + 1] and not are_dots[step]).count(begins => begins)
+}
+
+test "one missing day in a year is dotted, unlike a dull one or one that she stays out of" {
+  set_time_limit(120s)
+  tab = open_table(table_of([("Ash", "....?" + ".".repeat(360))]))
+  add_plan(tab, stay_out("Ash", 15, 15))
+  expect [4, 9, 14].map(day => dots_at(tab, dawn_x(tab, 2 * day + 1, 730)) >= 2)
+    == [true, false, false]
+}
+
+// How far down Ash's ribbon there's color on a day, from 0 at its top edge to 1 at its bottom.
 fn painted_depths(tab: BrowserTab, day: Int) -> List<F64> {
   lane = Layout { width: 1000.0, day_count: 10, town_count: 1 }.lane(0)
   x = day_x(tab, day)
-  [0.1, 0.2, 0.3, 0.4, 0.6, 0.7, 0.8, 0.9].filter(
-    depth => tab.color_at(css("#ribbons"), x, lane.y(x, depth)).a > 0
-  )
+  [0.1, 0.2, 0.3, 0.4, 0.6, 0.7, 0.8, 0.9].filter(depth => {
+    color = tab.color_at(css("#ribbons"), x, lane.y(x, depth))
+    color.a > 0 and not is_dot(color)
+  })
 }
 
 test "the warmth line rises with the warmth, and more rain hangs lower" {
-  // These days are holes and there's no route, so nothing else is painted on them.
+  // These days are holes and there's no route, so nothing else but dots is painted on them.
   tab = open_ash(["1,0,,", "2,0,,", "3,30,,", "4,30,,", "6,,,0", "8,,,7.5", "10,,,30"])
   tab.type("Shortest stay", "11")
   expect painted_depths(tab, 1) == [0.8]

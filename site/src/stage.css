@@ -23,7 +23,7 @@ canvas { display: block; width: 100%; cursor: crosshair; touch-action: pan-y pin
 .warmth { color: var(--warmth); }
 .rain { color: var(--rain); }
 .legend span { width: 1.2rem; height: 0.9rem; }
-.hole { border-inline: 0.45rem solid #454d8c; }
+.hole { background: conic-gradient(at 2px 2px, transparent 75%, #f0f0f0 0) 2px 1px / 6px 5px; }
 .held { border: solid var(--ink); border-width: 3px 1px; border-radius: 2px; }
 
 .barred {
