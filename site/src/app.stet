@@ -3,6 +3,7 @@ import ./controls { Controls }
 import ./itinerary { Itinerary }
 import ./lettering { CanvasLettering, Lettering }
 import ./paste_dialog { PasteButton }
+import ./plan_dialog { PlanDialog }
 import ./route_map { RouteMap }
 import ./stage { Stage }
 import ./state
@@ -17,6 +18,7 @@ view Page() {
       <Controls/>
       <div class="trip"><RouteMap/><Itinerary/></div>
     </main>
+    <PlanDialog/>
   </div>
 }
 

@@ -1,4 +1,4 @@
-.controls { grid-area: controls; display: grid; gap: 1.1rem; }
+.controls { grid-area: controls; display: grid; grid-template-columns: minmax(0, 1fr); gap: 1.1rem; }
 section { display: grid; gap: 0.8rem; }
 
 .moods { display: flex; flex-wrap: wrap; gap: 0.35rem; }
@@ -31,17 +31,29 @@ section { display: grid; gap: 0.8rem; }
     bottom: 0;
     z-index: 5;
     order: 1;
-    display: flex;
+    gap: 0.25rem;
     margin-inline: -0.9rem;
-    padding-block: 0.6rem;
-    overflow-x: auto;
+    padding: 0 0.9rem 0.3rem;
     border-radius: 1rem 1rem 0 0;
     box-shadow: 0 -0.5rem 1.5rem var(--night);
   }
 
-  section { grid-template-rows: auto auto; grid-auto-flow: column; grid-auto-columns: 15.5rem; gap: 0.3rem 1.4rem; }
-  section > h2 { display: none; }
-  .control { grid-row: span 2; align-content: center; }
+  .controls :global([role="tablist"]) { gap: 0; margin: 0; }
+  .controls :global([role="tab"]) { flex: auto; justify-content: center; min-height: 2.25rem; padding: 0 0.2rem; font-size: 0.85rem; }
+
+  /* The parts are all one height, so that the tabs stay under her finger. Only her plans add to it. */
+  .part { display: flex; align-items: center; gap: 0.5rem; min-height: 4.6rem; margin: 0; padding: 0; }
+  .part > :global(*) { flex: 1; min-width: 0; }
+  .part > header { flex: none; order: 1; }
+  .part h2 { display: none; }
+  .moods { gap: 0.25rem; }
+  .moods button { padding-inline: 0.45rem; font-size: 0.78rem; }
+  .bars { height: 1.2rem; }
+  .control { gap: 0; }
+
+  .limits { display: grid; grid-template-columns: 4fr 5fr; gap: 0 1rem; font-size: 0.85rem; white-space: nowrap; }
+  .limits .control { grid-template-columns: minmax(0, 1fr); min-width: 0; align-content: start; }
+  .stay small { display: none; }
 }
 
 /* Here the strip would leave no room for a ribbon and its card. */

@@ -1,6 +1,7 @@
 // The panel in which she shapes her ideal day and limits her travel.
 import browser
 import widgets/range_slider { Range }
+import widgets/tabs
 import ./dial { Dial, Span }
 import ./plans_control { PlansControl }
 import ./state
@@ -11,38 +12,87 @@ import ./wishes { Mood, move_limit, stay_limit }
 // On a phone, the panel covers this much of the bottom of the window.
 pub var panel_height = 0.0
 
+// This matches controls.css.
+const narrow_window = "(max-width: 56rem)"
+
 pub view Controls() {
+  var is_strip = Window.matches_media(narrow_window)
+
+  fn measure(panel: Element) {
+    @panel_height = panel.get_bounding_client_rect().height
+    @is_strip = Window.matches_media(narrow_window)
+  }
+
   <aside
     class="controls panel"
     style.--controls-height="{@panel_height}px"
-    on.mount={
-      ResizeObserver(_ => @panel_height = element.get_bounding_client_rect().height)
-        .observe(element)
-    }
+    on.mount={ResizeObserver(_ => measure(element)).observe(element)}
   >
-    <section>
-      <header>
-        <h2>"Your ideal day"</h2>
-        <div class="segmented" role="group" aria-label="Units">
-          <UnitsButton system={:metric} label="°C"/>
-          <UnitsButton system={:imperial} label="°F"/>
-        </div>
-      </header>
-      <Moods/>
-      for measure in Measure.all {
-        <RangeControl measure={measure} key={state.wishes.system}/>
-      }
-    </section>
-    <section>
-      <h2>"Your travels"</h2>
-      <MovesControl/>
-      <StayControl/>
-    </section>
-    <section>
-      <h2>"Your plans"</h2>
-      <PlansControl/>
-    </section>
+    if @is_strip { <Strip/> } else { <Sidebar/> }
   </aside>
+}
+
+view Sidebar() {
+  <section>
+    <IdealDay/>
+    for measure in Measure.all {
+      <RangeControl measure={measure} key={state.wishes.system}/>
+    }
+  </section>
+  <section>
+    <h2>"Your travels"</h2>
+    <MovesControl/>
+    <StayControl/>
+  </section>
+  <section>
+    <h2>"Your plans"</h2>
+    <PlansControl/>
+  </section>
+}
+
+table Part | label: Str {
+  moods    | "Ideal"
+  warmth   | "Warmth"
+  wind     | "Wind"
+  rain     | "Rain"
+  limits   | "Limits"
+  plans    | "Plans"
+}
+
+// A phone has room for one part at a time, and for the names of them all.
+view Strip() {
+  var part = Part.warmth
+
+  <tabs.Tabs
+    id="parts"
+    aria-label="Controls"
+    items={Part.all}
+    selected={@part}
+    on.select={@part = value}
+  >
+    view label(tab) { {tab.label} }
+  </tabs.Tabs>
+  <tabs.Panel id="parts" class="part">
+    match @part {
+      :moods => <IdealDay/>
+      :warmth => <RangeControl measure={:warmth} key={state.wishes.system}/>
+      :wind => <RangeControl measure={:wind} key={state.wishes.system}/>
+      :rain => <RangeControl measure={:rain} key={state.wishes.system}/>
+      :limits => <div class="limits"><MovesControl/><StayControl/></div>
+      :plans => <PlansControl/>
+    }
+  </tabs.Panel>
+}
+
+view IdealDay() {
+  <header>
+    <h2>"Your ideal day"</h2>
+    <div class="segmented" role="group" aria-label="Units">
+      <UnitsButton system={:metric} label="°C"/>
+      <UnitsButton system={:imperial} label="°F"/>
+    </div>
+  </header>
+  <Moods/>
 }
 
 view UnitsButton(system: System, label: Str) {

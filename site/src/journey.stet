@@ -229,7 +229,11 @@ pub fn Journey.advice_on_moves(self) -> Text {
 pub fn Journey.plan_note(self, town: Size, day: Size) -> Text? {
   barring = @bindings.filter(binding => binding.covers(day) and binding.bars(town))
   if is_held(@bindings, town, day) {
-    return if barring.is_empty() { "A plan holds you here." } else { "A plan holds you here, but another keeps you out." }
+    return if barring.is_empty() {
+      "A plan holds you here."
+    } else {
+      "A plan holds you here, but another keeps you out."
+    }
   }
 
   if barring.any(binding => binding.kind == :stay_out) { return "You plan to stay out of here." }

@@ -8,12 +8,16 @@ import ./plans { Plan, Refusal, plan_limit }
 import ./state
 import ./weather { Records }
 
-pub view AddPlanButton() {
-  var is_open = false
+var is_open = false
 
+pub view AddPlanButton() {
   <button id="add-plan" class="small" on.click={@is_open = true}>
     <Icon name={icons.calendar_plus}/>"Add a plan"
   </button>
+}
+
+// It's drawn apart from its button, so that it stays open if turning a phone rearranges the panel.
+pub view PlanDialog() {
   if @is_open {
     <dialog.Dialog class="plan" aria-label="A new plan" on.close={@is_open = false}>
       // Another tab may change the records, and then the form starts over.

@@ -31,7 +31,7 @@ view Home() {
     <select value={@chosen} on.change={state.set_home(if value.is_empty() { none } else { value })}>
       <option value="">"None"</option>
       if state.plans.home is some(name) and @town is none {
-        <option value={name}>"{name} (not in use)"</option>
+        <option value={name}>"Not in use: {name}"</option>
       }
       for other in @records.towns key other.name {
         <option value={other.name}>{other.name}</option>

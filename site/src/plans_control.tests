@@ -43,7 +43,7 @@ test "home follows its town's name and the records' ends, and waits if its town 
   tab = open_in_turn()
   tab.type("Home", "Ash")
   change_text(tab, table_of(in_turn[1..]))
-  expect tab.texts(css(".home :checked")) == ["Ash (not in use)"]
+  expect tab.texts(css(".home :checked")) == ["Not in use: Ash"]
   expect towns_visited(tab) == "Birch, Cedar" and summary(tab).starts_with("With 1 move")
   change_text(tab, table_of([("Birch", "...#########"), ("ASH", "###")]))
   expect tab.value("Home") == "ASH"

@@ -50,3 +50,9 @@ strong {
   .place { grid-column: 1 / -1; display: flex; align-items: baseline; gap: 0.6rem; }
   small { font-size: 0.72rem; white-space: nowrap; }
 }
+
+/* This leaves room for a ribbon above a card that has a note. */
+@media (height < 26rem) {
+  .postcard { row-gap: 0.25rem; padding-block: 0.25rem; }
+  @media (width >= 30rem) { .postcard { flex-direction: row; align-items: center; } }
+}

@@ -1,6 +1,7 @@
-import test_tabs { BoundingBox, BrowserTab, css, open_tab, wait }
+import test_tabs { BoundingBox, BrowserTab, css, open_tab, role, wait }
 import ./continent
-import ./driver { open_table, table_of }
+import ./driver { add_plan, open_table, table_of }
+import ./samples { stay_out }
 
 with test_tabs
 
@@ -91,6 +92,19 @@ test "in any window, wherever she has scrolled, any arrow key shows the day and 
       tab.press(key)
       expect_row_in_sight(tab, row, town_count, height)
     }
+  }
+}
+
+test "in any window, her list of plans and the card's note leave the day in sight" {
+  set_time_limit(240s)
+  tab = open_towns(2)
+  for day in 1..=4 { add_plan(tab, stay_out("Town 1", day, day)) }
+  for (width, height) in windows {
+    tab.resize(width, height)
+    if width <= 896 { tab.click(role(:tab, "Plans")) }
+    for key in ["down", "down"] { tab.press_in(css("#ribbons"), key) }
+    expect tab.is_visible("You plan to stay out of here.")
+    expect_row_in_sight(tab, 2, 2, height)
   }
 }
 
