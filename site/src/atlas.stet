@@ -1,8 +1,8 @@
 // Where the towns are, on a square map that runs from 0 to 1 each way.
-import math { tau }
+import math { pi, tau }
 import random { Rng }
 import ./climate { Terrain }
-import ./geometry { Point }
+import ./geometry { Point, mix }
 
 data Ripple { count: F64, height: F64, phase: F64 }
 
@@ -46,13 +46,31 @@ pub data Landmark { at: Point, terrain: Terrain }
 
 pub data Atlas { islands: List<Island>, towns: List<Point>, landmarks: List<Landmark> = [] }
 
+// With more towns than this, a name above each one would run into its neighbors.
+const roomy_count = 8
+
+pub fn Atlas.is_crowded(self) -> Bool { @towns.size > roomy_count }
+
 // Pasted towns have no known positions, so each gets an island in a ring.
 pub fn Atlas.ring(town_count: Size) -> Atlas {
   var rng = random.new(town_count), islands = List<Island>()
   for town in 0..town_count {
-    center = Point { x: 0.5, y: 0.5 }.away(tau * (F64(town) / F64(town_count) - 0.25), 0.34)
+    center = ring_site(town, town_count)
     islands.push(Island(center, min(0.1, 0.75 / F64(town_count)), edit rng))
   }
 
   Atlas { towns: islands.map(island => island.center), islands }
+}
+
+// The towns go clockwise from the top. A crowded ring is tall and narrow, with its towns in even
+// rows, which leaves room for a name beside each.
+fn ring_site(town: Int, town_count: Int) -> Point {
+  if town_count <= roomy_count {
+    return Point { x: 0.5, y: 0.5 }.away(tau * (F64(town) / F64(town_count) - 0.25), 0.34)
+  }
+
+  rows = town_count.ceil_div(2)
+  (row, side) = if town < rows { (town, 1.0) } else { (2 * rows - 1 - town, -1.0) }
+  depth = (F64(row) + 0.5) / F64(rows)
+  Point { x: 0.5 + side * (0.06 + 0.1 * (pi * depth).sin()), y: mix(0.02, 0.98, depth) }
 }

@@ -94,16 +94,51 @@ test "the map names each town above its dot" with test_tabs, Lettering = FakeLet
     == ["Ash", "Birch", "Cove"]
 }
 
-test "a crowded map names only the town that she's in"
-    with test_tabs, Lettering = FakeLettering {} {
-  tab = open_table(table_of(List.filled_by(13, town => ("Town {town}", "#".repeat(town + 1)))))
-  words = painted_by(tab, () => tab.type("Most moves", "0"))
-
-  // The other names are beside the ribbons, and under the joined one.
-  on_map = words.filter(
-    word => word.text.starts_with("Town") and word.at.x > 2.0 and word.at.y != caption_y
+// Each town has one perfect day, so the route goes to them all in turn.
+fn open_grand_tour(names: [Text]) -> BrowserTab {
+  tab = open_table(
+    table_of(List.filled_by(names.size, town => (names[town], ".".repeat(town) + "#")))
   )
-  expect on_map.map(word => word.text) == ["Town 12"]
+  tab.type("Shortest stay", "1")
+  tab.type("Most moves", "30")
+  tab
+}
+
+// This leaves out the main canvas's names, captions, counts and dates.
+fn on_map(words: [Word]) -> List<Word> {
+  words.filter(
+    word => word.at.x != 2.0
+      and word.at.y != caption_y
+      and not word.text.contains("perfect")
+      and not word.text.starts_with("Jan")
+  )
+}
+
+test "a crowded map names every town on the route, each clear of the others"
+    with test_tabs, Lettering = FakeLettering {} {
+  set_time_limit(120s)
+  (count, width) = each((9, 1360), (13, 390), (24, 320), (24, 1360))
+  names = List.filled_by(count, town => "Town {town}")
+  tab = open_grand_tour(names)
+  words = on_map(painted_by(tab, () => tab.resize(width, 800)))
+  size = tab.bounding_box(css("#map")).width
+  expect words.map(word => word.text) == names
+
+  // None of these names is over 50 pixels wide, or 14 high.
+  for i, word in words {
+    expect 0.0 <= word.at.x <= size - 50.0 and 12.0 <= word.at.y <= size - 2.0
+    expect words[..i].all(
+      other => (other.at.x - word.at.x).abs() > 50.0 or (other.at.y - word.at.y).abs() > 14.0
+    )
+  }
+}
+
+test "on a phone's crowded map, a long name goes on two lines"
+    with test_tabs, Lettering = FakeLettering {} {
+  tab = open_grand_tour(List.filled_by(24, town => "Santa Cruz de Tenerife {town}"))
+  words = on_map(painted_by(tab, () => tab.resize(390, 800)))
+  expect words.map(word => word.text).join(" ")
+    == List.filled_by(24, town => "Santa Cruz de Tenerife {town}").join(" ")
 }
 
 // Whether anything is painted on a short level line that begins here.

@@ -5,7 +5,7 @@ import ./atlas { Atlas, Island, Landmark }
 import ./colors
 import ./geometry { Point }
 import ./journey { Journey }
-import ./pen { Pen, add_dot, fill_dot, fill_with, fitted, name_font, stroke_with, write }
+import ./pen { Pen, add_dot, fill_dot, fill_with, fitted, name_font, stroke_with, wrapped, write }
 
 // `size` is the map's width and height. If `day` is given, the map shows how far she has come by
 // then.
@@ -81,12 +81,31 @@ fn MapPicture.paint_town(self, pen: Pen, town: Size) {
   at = @site(town)
   fill_dot(pen, at, 7.0, colors.night)
   fill_dot(pen, at, 5.0, colors.of_town(town))
+  if @atlas.is_crowded() { @paint_name_beside(pen, town) } else { @paint_name_above(pen, town) }
+}
 
-  // On a crowded map, only the town that she's in is named.
-  if @atlas.towns.size > 12 and @journey.town_on(@day else 0) != town { return }
+fn MapPicture.paint_name_above(self, pen: Pen, town: Size) {
+  at = @site(town)
   pen.font = name_font(13)
   name = fitted(pen, @journey.town_name(town), @size / 3.0)
   width = pen.measure_text(name).width
   x = max(min(at.x - width / 2.0, @size - width - 2.0), 2.0)
   write(pen, name, Point { x, y: at.y - 15.0 }, colors.of_town(town, lightness: 82))
+}
+
+const line_height = 11.0
+
+// The name goes outside the ring. A long one is set smaller, and on two lines if its row has room.
+fn MapPicture.paint_name_beside(self, pen: Pen, town: Size) {
+  (at, name) = (@site(town), @journey.town_name(town))
+  room = min(at.x, @size - at.x) - 15.0
+  pen.font = name_font(13)
+  if pen.measure_text(name).width > room { pen.font = name_font(11) }
+  is_tall = @site(1).y - @site(0).y >= 2.0 * line_height
+  lines: List<Text> = if is_tall { wrapped(pen, name, room) } else { [fitted(pen, name, room)] }
+  for i, line in lines {
+    x = if at.x > @size / 2.0 { at.x + 13.0 } else { at.x - 13.0 - pen.measure_text(line).width }
+    y = at.y + 4.0 + line_height * (F64(i) - F64(lines.size - 1) / 2.0)
+    write(pen, line, Point { x, y }, colors.of_town(town, lightness: 82))
+  }
 }

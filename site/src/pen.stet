@@ -74,3 +74,15 @@ pub fn fitted(pen: Pen, text: Str, room: F64) -> Text {
 
   ""
 }
+
+// Breaks a text that doesn't fit into two lines, after a space or a hyphen if one will do.
+pub fn wrapped(pen: Pen, text: Str, room: F64) -> List<Text> {
+  if pen.measure_text(text).width <= room { return [text] }
+  for size in reverse 1..min(text.size, 60) {
+    if text[size - 1] is ' ' | '-' and pen.measure_text(text[..size].trim()).width <= room {
+      return [text[..size].trim(), fitted(pen, text[size..], room)]
+    }
+  }
+
+  [fitted(pen, text, room)]
+}
