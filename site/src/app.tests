@@ -1,5 +1,8 @@
-import test_tabs { css }
-import ./driver { dawn_x, headline, itinerary_rows, open_table, open_three_towns }
+import test_tabs { BrowserTab, css }
+import ./driver {
+  add_plan, dawn_x, headline, itinerary_rows, open_table, open_three_towns, summary,
+}
+import ./plans { Plan }
 import ./samples { date }
 
 with test_tabs
@@ -18,10 +21,8 @@ test "random use doesn't break it" {
   open_three_towns().run_random_steps(60)
 }
 
-test "the most towns, the longest year and the most moves get their best route" {
-  set_time_limit(180s)
-
-  // The fine weather moves on every 12 days, which leaves 6 for the last of 31 stays.
+// The fine weather moves on every 12 days, which leaves 6 for the last of 31 stays.
+fn open_largest() -> BrowserTab {
   var text = "town,date,warmth,wind,rain\n"
   for day, dated in date("2024-01-01").through(date("2024-12-31")) {
     for town in 0..24 {
@@ -29,7 +30,12 @@ test "the most towns, the longest year and the most moves get their best route" 
     }
   }
 
-  tab = open_table(text)
+  open_table(text)
+}
+
+test "the most towns, the longest year and the most moves get their best route" {
+  set_time_limit(180s)
+  tab = open_largest()
   tab.type("Most moves", "30")
   tab.type("Shortest stay", "6")
   expect headline(tab) == "366 perfect days out of 366"
@@ -44,4 +50,27 @@ test "the most towns, the longest year and the most moves get their best route" 
   expect tab.color_at(css("#ribbons"), x, y).a == 255
   tab.point_at(css("#ribbons"), x, y)
   expect tab.texts(css(".postcard .place")) == ["Town 23 Oct 7, a perfect day"]
+}
+
+test "with a home and the most plans too, they get their best route or the nearest limits" {
+  set_time_limit(300s)
+  tab = open_largest()
+  tab.type("Home", "Town 0")
+
+  // She's in Town 1 on its first fine day, and misses that of 11 others. Going home loses 6 more.
+  for town in 1..=12 {
+    day = date("2024-01-01").plus_days(12 * town) else panic("that's a date")
+    add_plan(tab, Plan {
+      kind: if town == 1 { :be_in } else { :stay_out },
+      town: "Town {town}",
+      first_day: day,
+      last_day: day,
+    })
+  }
+
+  tab.type("Most moves", "30")
+  tab.type("Shortest stay", "6")
+  expect summary(tab) == "Your plans cost 17 perfect days. Without them, you’d have 366."
+  tab.type("Shortest stay", "120")
+  expect summary(tab).ends_with("They would with 30 moves and a shortest stay of 12 days.")
 }

@@ -104,12 +104,48 @@ pub fn all_layers(matches: Matches, limits: Limits, bindings: [Binding]) -> List
   claim result.size == limits.most_moves + 1
     and are_best(result, matches, limits.shortest_stay, bindings)
 
-  var layers: List<List<Choice?>> = [best_choices([], matches, limits.shortest_stay, bindings)]
+  deadlines = List.filled_by(matches.rows.size, town => deadlines_in(town, matches, bindings))
+  shortest = limits.shortest_stay
+  var layers: List<List<Choice?>> = [best_choices([], matches, shortest, bindings, deadlines)]
   for moves in 0..limits.most_moves {
-    layers.push(best_choices(layers[moves], matches, limits.shortest_stay, bindings))
+    // Once another move changes nothing, no further one will.
+    if moves > 0 and layers[moves] == layers[moves - 1] {
+      layers.push(copy layers[moves])
+    } else {
+      layers.push(best_choices(layers[moves], matches, shortest, bindings, deadlines))
+    }
   }
 
   layers
+}
+
+// For each day of arrival in a town, the day by which her plans make her leave it. These make
+// checking a stay one comparison.
+spec fn are_deadlines(deadlines: [Int], town: Size, matches: Matches, bindings: [Binding]) -> Bool {
+  deadlines.size == matches.day_count and every stay: Stay {
+    if stay.town == town and stay.from < stay.to <= matches.day_count {
+      stay.keeps(bindings) == (stay.to <= deadlines[stay.from])
+    }
+  }
+}
+
+fn deadlines_in(town: Size, matches: Matches, bindings: [Binding]) -> List<Int> {
+  claim are_deadlines(result, town, matches, bindings)
+
+  List.filled_by(matches.day_count, day => deadline(town, day, matches.day_count, bindings))
+}
+
+fn deadline(town: Size, from: Size, day_count: Size, bindings: [Binding]) -> Int {
+  claim every to: Size {
+    if to <= day_count { Stay { town, from, to }.keeps(bindings) == (to <= result) }
+  }
+
+  var earliest: Int = day_count
+  for binding in bindings {
+    if binding.to > from and binding.bars(town) { earliest = min(earliest, binding.from) }
+  }
+
+  earliest
 }
 
 // `onward` is empty if there are no moves left.
@@ -118,11 +154,13 @@ fn best_choices(
   matches: Matches,
   shortest: Size,
   bindings: [Binding],
+  deadlines: [List<Int>],
 ) -> List<Choice?> {
   proved require 1 <= shortest <= matches.day_count and is_bounded(onward, matches)
+  proved require deadlines.size == matches.rows.size and every town, row in deadlines { are_deadlines(row, town, matches, bindings) }
   claim is_best(result, onward, matches, shortest, bindings) and is_bounded(result, matches)
 
-  var best = choices_in(0, onward, matches, shortest, bindings)
+  var best = choices_in(0, onward, matches, shortest, bindings, deadlines[0])
   for town in 1..matches.rows.size {
     invariant every stay: Stay {
       if stay.town < town and is_option(stay, onward, matches, shortest, bindings) {
@@ -130,7 +168,7 @@ fn best_choices(
       }
     }
 
-    best = better_of(best, choices_in(town, onward, matches, shortest, bindings))
+    best = better_of(best, choices_in(town, onward, matches, shortest, bindings, deadlines[town]))
   }
 
   best
@@ -158,9 +196,10 @@ fn choices_in(
   matches: Matches,
   shortest: Size,
   bindings: [Binding],
+  deadlines: [Int],
 ) -> List<Choice?> {
   proved require town < matches.rows.size and 1 <= shortest <= matches.day_count
-  proved require is_bounded(onward, matches)
+  proved require is_bounded(onward, matches) and are_deadlines(deadlines, town, matches, bindings)
   claim is_sound(result, onward, matches, shortest, bindings)
   claim every stay: Stay {
     if stay.town == town and is_option(stay, onward, matches, shortest, bindings) {
@@ -169,7 +208,7 @@ fn choices_in(
   }
 
   latest: Size = matches.day_count - shortest
-  last = choice_of(Stay { town, from: latest, to: matches.day_count }, onward, matches, bindings)
+  last = choice_of(Stay { town, from: latest, to: matches.day_count }, onward, matches, deadlines[latest])
   var choices = List.filled(latest + 1, last)
   for from in reverse 0..latest {
     invariant every day in from..choices.size {
@@ -190,12 +229,12 @@ fn choices_in(
     }
 
     long: Choice? = if choices[from + 1] is some(next) {
-      choice_of(Stay { town, from, to: next.stay.to }, onward, matches, bindings)
+      choice_of(Stay { town, from, to: next.stay.to }, onward, matches, deadlines[from])
     } else {
       none
     }
 
-    short = choice_of(Stay { town, from, to: from + shortest }, onward, matches, bindings)
+    short = choice_of(Stay { town, from, to: from + shortest }, onward, matches, deadlines[from])
     prove every stay: Stay {
       if stay.town == town
           and stay.from == from
@@ -214,14 +253,14 @@ fn choices_in(
   choices
 }
 
-fn choice_of(stay: Stay, onward: [Choice?], matches: Matches, bindings: [Binding]) -> Choice? {
+fn choice_of(stay: Stay, onward: [Choice?], matches: Matches, leave_by: Int) -> Choice? {
   proved require is_allowed(stay, matches, 0) and is_bounded(onward, matches)
-  claim (result is not none) == (can_end(stay.to, onward, matches) and stay.keeps(bindings))
+  claim (result is not none) == (stay.to <= leave_by and can_end(stay.to, onward, matches))
   claim if result is some(choice) {
     choice.stay == stay and choice.score == worth(stay, onward, matches)
   }
 
-  if not (can_end(stay.to, onward, matches) and stay.keeps(bindings)) { return none }
+  if not (stay.to <= leave_by and can_end(stay.to, onward, matches)) { return none }
   Choice { stay, score: matches.count(stay.town, stay.from, stay.to) + score_from(stay.to, onward) }
 }
 

@@ -11,7 +11,7 @@ pub fn Stay.length(self) -> Int { Int(@to) - @from }
 pub fn Stay.covers(self, day: Int) -> Bool { @from <= day < @to }
 
 // No day of the stay is one on which her plans keep her out of its town.
-pub fn Stay.keeps(self, bindings: [Binding]) -> Bool {
+pub spec fn Stay.keeps(self, bindings: [Binding]) -> Bool {
   bindings.all(binding => @to <= binding.from or binding.to <= @from or not binding.bars(@town))
 }
 
