@@ -53,6 +53,10 @@ pub fn Journey.new(
 
 // Limits that would give a route, if it's only hers that stand in the way.
 pub fn Journey.offer(self) -> Limits? {
+  claim if result is some(limits) {
+    @route is none and not none_fits(@matches, limits, @bindings)
+  }
+
   if @obstacle is some(:tight_limits(limits)) { limits } else { none }
 }
 
@@ -146,6 +150,8 @@ pub fn Journey.headline(self) -> Text {
 const no_such_day: Text = "No town ever has such a day. Try widening a range."
 
 pub fn Journey.summary(self) -> Text {
+  claim if @route is some(best) and not @bindings.is_empty() { @tells_cost(result, best) }
+
   if @obstacle is some(reason) { return @explain(reason) }
   best = @route else panic("there's a route unless there's an obstacle")
   if not @bindings.is_empty() { return @cost_of_plans(best) }
@@ -183,16 +189,37 @@ fn Journey.free_score(self, best: BestRoute) -> Int {
   planner.best_route(@matches, @limits, [])?.score else panic("her own route is a route")
 }
 
+// The text says what her plans cost, against the best route with the same limits and no plans.
+spec fn Journey.tells_cost(self, text: Str, best: BestRoute) -> Bool {
+  any free in best.score..=Int.max_value() {
+    is_best_score(free, @limits.most_moves, @matches, @limits, [])
+      and is_price(text, free - best.score)
+  }
+}
+
+spec fn is_price(text: Str, cost: Int) -> Bool {
+  if cost == 0 { return text.starts_with("Your plans cost nothing.") }
+  0 < cost <= Int.max_value()
+    and text.starts_with("Your plans cost {Int(cost).with_noun("perfect day", "perfect days")}.")
+}
+
 fn Journey.cost_of_plans(self, best: BestRoute) -> Text {
   proved require @route == best
+  claim @tells_cost(result, best)
 
-  free = @free_score(best)
+  price(@free_score(best), best.score)
+}
+
+fn price(free: Int, score: Int) -> Text {
+  proved require 0 <= score <= free
+  claim is_price(result, free - score)
+
   if free == 0 { return "Your plans cost nothing. {no_such_day}" }
-  if free == best.score {
+  if free == score {
     return "Your plans cost nothing. You’d have no more without them."
   }
 
-  "Your plans cost {(free - best.score).with_noun("perfect day", "perfect days")}."
+  "Your plans cost {(free - score).with_noun("perfect day", "perfect days")}."
     + " Without them, you’d have {free}."
 }
 

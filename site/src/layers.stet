@@ -157,7 +157,8 @@ fn best_choices(
   deadlines: [List<Int>],
 ) -> List<Choice?> {
   proved require 1 <= shortest <= matches.day_count and is_bounded(onward, matches)
-  proved require deadlines.size == matches.rows.size and every town, row in deadlines { are_deadlines(row, town, matches, bindings) }
+  proved require deadlines.size == matches.rows.size
+    and every town, row in deadlines { are_deadlines(row, town, matches, bindings) }
   claim is_best(result, onward, matches, shortest, bindings) and is_bounded(result, matches)
 
   var best = choices_in(0, onward, matches, shortest, bindings, deadlines[0])
@@ -208,7 +209,12 @@ fn choices_in(
   }
 
   latest: Size = matches.day_count - shortest
-  last = choice_of(Stay { town, from: latest, to: matches.day_count }, onward, matches, deadlines[latest])
+  last = choice_of(
+    Stay { town, from: latest, to: matches.day_count },
+    onward,
+    matches,
+    deadlines[latest],
+  )
   var choices = List.filled(latest + 1, last)
   for from in reverse 0..latest {
     invariant every day in from..choices.size {

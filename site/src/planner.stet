@@ -170,6 +170,7 @@ fn follow(
 
   var stays = List<Stay>(), day: Size = 0
   while day < matches.day_count {
+    decreases matches.day_count - day
     invariant stays.size <= moves + 1 and day <= matches.day_count
     invariant if stays.is_empty() {
       day == 0

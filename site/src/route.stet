@@ -1,5 +1,5 @@
 // What a route is, and the rules that every route has to keep. planner.stet finds the best one.
-import ./bindings { Binding }
+import ./bindings { Binding, is_open }
 import ./matches { Matches }
 
 // Some days in one town, from day `from` up to but not including day `to`. A route is a list of
@@ -70,6 +70,19 @@ pub spec fn is_best_score(
           and perfect_days(stays, matches) == best
       }
     }
+}
+
+// So the routes that fit are all those that keep her plans day by day, and no others.
+pub proof fn keeping_is_daily(stay: Stay, bindings: [Binding]) {
+  require stay.from < stay.to
+  claim stay.keeps(bindings)
+    == every day in stay.from..stay.to { is_open(bindings, stay.town, day) }
+
+  prove every binding in bindings {
+    if binding.bars(stay.town) and binding.from < stay.to and stay.from < binding.to {
+      not is_open(bindings, stay.town, max(binding.from, stay.from))
+    }
+  }
 }
 
 // A route's first few stays cover each day once, up to the end of the last of them.
