@@ -254,16 +254,17 @@ pub fn Journey.advice_on_moves(self) -> Text {
 
 // What her plans say about being in this town on this day, if anything.
 pub fn Journey.plan_note(self, town: Size, day: Size) -> Text? {
+  name = @town_name(town)
   barring = @bindings.filter(binding => binding.covers(day) and binding.bars(town))
   if is_held(@bindings, town, day) {
     return if barring.is_empty() {
-      "A plan holds you here."
+      "A plan holds you in {name}."
     } else {
-      "A plan holds you here, but another keeps you out."
+      "Plans both hold you here and keep you out."
     }
   }
 
-  if barring.any(binding => binding.kind == :stay_out) { return "You plan to stay out of here." }
+  if barring.any(binding => binding.kind == :stay_out) { return "You plan to stay out of {name}." }
   "A plan keeps you out: you’re due in {@town_name((try barring.first()).town)}."
 }
 

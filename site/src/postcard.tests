@@ -92,11 +92,11 @@ test "the card says when a plan holds her in its town, or keeps her out" {
   add_plan(tab, stay_out("Birch", 4, 5))
   add_plan(tab, be_in("Birch", 5, 6))
   for (town, day, note) in [
-    (1, 3, "You plan to stay out of here."),
-    (1, 4, "A plan holds you here, but another keeps you out."),
-    (1, 5, "A plan holds you here."),
+    (1, 3, "You plan to stay out of Birch."),
+    (1, 4, "Plans both hold you here and keep you out."),
+    (1, 5, "A plan holds you in Birch."),
     (2, 5, "A plan keeps you out: you’re due in Birch."),
-    (0, 9, "A plan holds you here."),
+    (0, 9, "A plan holds you in Ash."),
     (1, 6, ""),
     (0, 3, ""),
   ] {

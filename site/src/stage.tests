@@ -103,7 +103,7 @@ test "in any window, her list of plans and the card's note leave the day in sigh
     tab.resize(width, height)
     if width <= 896 { tab.click(role(:tab, "Plans")) }
     for key in ["down", "down"] { tab.press_in(css("#ribbons"), key) }
-    expect tab.is_visible("You plan to stay out of here.")
+    expect tab.is_visible("You plan to stay out of Town 1.")
     expect_row_in_sight(tab, 2, 2, height)
   }
 }
