@@ -13,7 +13,12 @@ pub fn Band.fit(self, reading: Amount?) -> Fit {
   :within
 }
 
-pub data Ideal { warmth: Band = Band {}, wind: Band = Band {}, rain: Band = Band {} }
+pub data Ideal {
+  warmth: Band = Band {},
+  wind: Band = Band {},
+  rain: Band = Band {},
+  forgives_off_day: Bool = false,
+}
 
 pub fn Ideal.fit(self, weather: Weather, measure: Measure) -> Fit {
   match measure {
@@ -27,6 +32,7 @@ spec fn is_inside(reading: Amount?, band: Band) -> Bool {
   reading is some(amount) and (band.low else amount) <= amount <= (band.high else amount)
 }
 
+// Whether a day is perfect on its own readings.
 pub fn Ideal.is_met_by(self, weather: Weather) -> Bool {
   claim result
     == (is_inside(weather.warmth, @warmth)
@@ -39,4 +45,61 @@ pub fn Ideal.is_met_by(self, weather: Weather) -> Bool {
   @fit(weather, :warmth) == :within
     and @fit(weather, :wind) == :within
     and @fit(weather, :rain) == :within
+}
+
+// Whether all three readings were taken, and just one is outside its range.
+fn Ideal.is_missed_once_by(self, weather: Weather) -> Bool {
+  claim result
+    == (weather.is_complete()
+      and Int(is_inside(weather.warmth, @warmth))
+          + Int(is_inside(weather.wind, @wind))
+          + Int(is_inside(weather.rain, @rain))
+        == 2)
+
+  weather.is_complete() and Measure.all.count(measure => @fit(weather, measure) != :within) == 1
+}
+
+// `days` are all of one town's recorded days.
+pub fn Ideal.forgives(self, days: [Weather], day: Int) -> Bool {
+  require 0 <= day < days.size
+  claim result
+    == (@forgives_off_day
+      and day != 0
+      and day != days.size - 1
+      and @is_missed_once_by(days[day])
+      and every other in [day - 1, day + 1] { @is_met_by(days[other]) })
+
+  // The card never says that it forgives a day that had nothing wrong with it.
+  claim if result { not @is_met_by(days[day]) }
+
+  @forgives_off_day
+    and 0 < day < days.size - 1
+    and @is_met_by(days[day - 1])
+    and @is_met_by(days[day + 1])
+    and @is_missed_once_by(days[day])
+}
+
+// Whether a day counts as perfect, on its own readings or by being forgiven.
+pub fn Ideal.is_perfect(self, days: [Weather], day: Int) -> Bool {
+  require 0 <= day < days.size
+  claim result == (@is_met_by(days[day]) or @forgives(days, day))
+
+  // With the switch off only its own readings matter, and turning it on takes no day away.
+  claim if not @forgives_off_day { result == @is_met_by(days[day]) }
+  claim if Ideal { ..self, forgives_off_day: false }.is_met_by(days[day]) { result }
+
+  // Nothing lets in a day with a missing reading, or any day of a bad spell.
+  claim if not days[day].is_complete() { not result }
+  claim every other in [day - 1, day + 1] {
+    if days.get(other) is some(beside) and not @is_met_by(beside) and not @is_met_by(days[day]) {
+      not result
+    }
+  }
+
+  @is_met_by(days[day]) or @forgives(days, day)
+}
+
+// How many of a town's days count as perfect, from one up to but not including another.
+pub spec fn Ideal.count_perfect(self, days: [Weather], from: Int, to: Int) -> Int {
+  range_list(from, to).count(day => 0 <= day < days.size and @is_perfect(days, day))
 }

@@ -26,3 +26,26 @@ test "each reading says how it misses" {
   weather = Weather { warmth: 30, wind: 2 }
   expect Measure.all.map(measure => mild.fit(weather, measure)) == [:too_high, :too_low, :missing]
 }
+
+const forgiving = Ideal { ..mild, forgives_off_day: true }
+const lovely = Weather { warmth: 20, wind: 10, rain: 0 }
+
+fn is_forgiven_in_a_lovely_spell(weather: Weather) -> Bool {
+  forgiving.forgives([lovely, weather, lovely], 1)
+}
+
+test "one reading is forgiven, whichever way it misses and by however much" {
+  expect is_forgiven_in_a_lovely_spell(Weather { ..lovely, warmth: 17.999 })
+  expect is_forgiven_in_a_lovely_spell(Weather { ..lovely, warmth: 65 })
+  expect is_forgiven_in_a_lovely_spell(Weather { ..lovely, wind: 0 })
+  expect is_forgiven_in_a_lovely_spell(Weather { ..lovely, rain: 2000 })
+  expect not is_forgiven_in_a_lovely_spell(Weather { ..lovely, wind: 21, rain: 2 })
+  expect not is_forgiven_in_a_lovely_spell(lovely)
+}
+
+test "a day with a missing reading is never forgiven" {
+  expect not is_forgiven_in_a_lovely_spell(Weather { ..lovely, warmth: none })
+  expect not is_forgiven_in_a_lovely_spell(Weather { ..lovely, wind: none })
+  expect not is_forgiven_in_a_lovely_spell(Weather { ..lovely, rain: none })
+  expect not is_forgiven_in_a_lovely_spell(Weather { ..lovely, wind: 30, rain: none })
+}

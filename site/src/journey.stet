@@ -89,7 +89,7 @@ pub fn Journey.town_name(self, town: Size) -> Str { @records.towns[town].name }
 
 pub fn Journey.town_score(self, town: Size) -> Int {
   require town < @records.towns.size
-  claim result == @records.towns[town].days.count(weather => @ideal.is_met_by(weather))
+  claim result == @ideal.count_perfect(@records.towns[town].days, 0, @records.day_count)
 
   @matches.count(town, 0, @matches.day_count)
 }
@@ -106,11 +106,11 @@ fn Journey.best_home(self) -> Size {
   best
 }
 
-// Whether the weather is perfect in the town that she's in on this day.
+// Whether this day counts as perfect in the town that she's in.
 spec fn Journey.is_happy_on(self, day: Int) -> Bool {
   0 <= day < @records.day_count
     and @town_on(day) is some(town)
-    and @ideal.is_met_by(@records.towns[town].days[day])
+    and @ideal.is_perfect(@records.towns[town].days, day)
 }
 
 spec fn Journey.happy_days(self, before: Int) -> Int {

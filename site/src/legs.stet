@@ -16,7 +16,7 @@ pub data Leg {
 
 pub Leg is fields.Fields
 
-// The leg names the stay's town and dates, and counts the days whose weather is perfect there.
+// The leg names the stay's town and dates, and counts the days that are perfect there, forgiven or not.
 spec fn tells_of(leg: Leg, stay: Stay, journey: Journey) -> Bool {
   town = journey.records.towns.get(stay.town) else return false
   leg.town == town.name
@@ -25,8 +25,7 @@ spec fn tells_of(leg: Leg, stay: Stay, journey: Journey) -> Bool {
     and days_between(leg.first_day, leg.last_day) + 1 == leg.days
     and stay.from + leg.days == stay.to
     and stay.from <= stay.to <= town.days.size
-    and leg.perfect_days
-      == town.days[stay.from..stay.to].count(weather => journey.ideal.is_met_by(weather))
+    and leg.perfect_days == journey.ideal.count_perfect(town.days, stay.from, stay.to)
 }
 
 pub fn of(journey: Journey) -> List<Leg> {

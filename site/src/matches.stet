@@ -21,7 +21,9 @@ pub spec fn are_matches(matches: Matches, records: Records, ideal: Ideal) -> Boo
   matches.day_count == records.day_count
     and matches.rows.size == records.towns.size
     and every town, row in matches.rows {
-      every day, is_perfect in row { is_perfect == ideal.is_met_by(records.towns[town].days[day]) }
+      every day, is_perfect in row {
+        is_perfect == ideal.is_perfect(records.towns[town].days, day)
+      }
     }
 }
 
@@ -29,7 +31,9 @@ pub fn Matches.new(records: Records, ideal: Ideal) -> Matches {
   claim never panics
   claim are_matches(result, records, ideal)
 
-  rows = records.towns.map(town => town.days.map(weather => ideal.is_met_by(weather)))
+  rows = records.towns.map(
+    town => List.filled_by(town.days.size, day => ideal.is_perfect(town.days, day))
+  )
   totals = rows.map(row => running_totals(row))
   Matches { day_count: records.day_count, rows, totals }
 }
