@@ -4,6 +4,9 @@ section { display: grid; gap: 0.8rem; }
 .moods { display: flex; flex-wrap: wrap; gap: 0.35rem; }
 .moods button { border-radius: 1rem; }
 
+.forgive { display: grid; gap: 0.15rem; }
+.forgive label { font: inherit; }
+
 .control { display: grid; gap: 0.15rem; --tint: var(--gold); }
 .control p { display: flex; align-items: baseline; justify-content: space-between; }
 .control label { font: inherit; }
@@ -44,16 +47,20 @@ section { display: grid; gap: 0.8rem; }
   /* The parts are all one height, so that the tabs stay under her finger. Only her plans add to it. */
   .part { display: flex; align-items: center; gap: 0.5rem; min-height: 4.6rem; margin: 0; padding: 0; }
   .part > :global(*) { flex: 1; min-width: 0; }
-  .part > header { flex: none; order: 1; }
   .part h2 { display: none; }
-  .moods { gap: 0.25rem; }
-  .moods button { padding-inline: 0.45rem; font-size: 0.78rem; }
   .bars { height: 1.2rem; }
   .control { gap: 0; }
 
+  .ideal { display: grid; grid-template: "moods moods" "forgive units" / 1fr auto; align-items: center; gap: 0.35rem; }
+  .ideal header { grid-area: units; }
+  .moods { grid-area: moods; gap: 0.2rem; }
+  .moods button { flex: auto; padding-inline: 0.2rem; font-size: min(0.78rem, 3.6vw); }
+  .forgive { grid-area: forgive; }
+  .forgive label { padding-block: 0.3rem; }
+
   .limits { display: grid; grid-template-columns: 4fr 5fr; gap: 0 1rem; font-size: 0.85rem; white-space: nowrap; }
   .limits .control { grid-template-columns: minmax(0, 1fr); min-width: 0; align-content: start; }
-  .stay small { display: none; }
+  .stay small, .forgive small { display: none; }
 }
 
 /* Here the strip would leave no room for a ribbon and its card. */

@@ -38,6 +38,7 @@ view Sidebar() {
     for measure in Measure.all {
       <RangeControl measure={measure} key={state.wishes.system}/>
     }
+    <ForgiveSwitch/>
   </section>
   <section>
     <h2>"Your travels"</h2>
@@ -74,7 +75,7 @@ view Strip() {
   </tabs.Tabs>
   <tabs.Panel id="parts" class="part">
     match @part {
-      :moods => <IdealDay/>
+      :moods => <div class="ideal"><IdealDay/><ForgiveSwitch/></div>
       :warmth => <RangeControl measure={:warmth} key={state.wishes.system}/>
       :wind => <RangeControl measure={:wind} key={state.wishes.system}/>
       :rain => <RangeControl measure={:rain} key={state.wishes.system}/>
@@ -113,6 +114,22 @@ view Moods() {
         {mood.label}
       </button>
     }
+  </div>
+}
+
+view ForgiveSwitch() {
+  <div class="forgive">
+    <label>
+      <input
+        type="checkbox"
+        role="switch"
+        aria-describedby="forgive-hint"
+        checked={state.wishes.forgives_off_day}
+        on.change={state.set_forgiving(checked)}
+      />
+      "Forgive an off day"
+    </label>
+    <small id="forgive-hint">"A day with one flaw counts if it’s between two perfect days."</small>
   </div>
 }
 

@@ -1,7 +1,7 @@
 import test_tabs { BrowserTab, css, open_tab, role }
 import ./driver {
-  add_plan, headline, itinerary_rows, listed_plans, open_in_turn, open_table, open_three_towns,
-  paste, remove_first_plan, table_of,
+  add_plan, forgive, headline, itinerary_rows, listed_plans, open_in_turn, open_table,
+  open_three_towns, off_days, paste, remove_first_plan, table_of,
 }
 import ./samples { stay_out }
 
@@ -192,7 +192,7 @@ test "on a phone, a slider is in sight at once, and every other control is one t
   tab.resize(width, height)
   expect_in_window(tab, "Most warmth", width, height)
   for (part, controls) in [
-    ("Ideal", "Picnic,Rainy read,°F"),
+    ("Ideal", "Picnic,Rainy read,°F,Forgive an off day"),
     ("Wind", "Least wind,Most wind"),
     ("Rain", "Least rain,Most rain"),
     ("Limits", "Most moves,Shortest stay"),
@@ -228,4 +228,16 @@ test "on a phone, each range and limit is its own, and she can make and remove p
   tab.resize(932, 430)
   tab.tap("Add this plan")
   expect listed_plans(tab) == ["Be in Cedar Jan 1 – Jan 10, 2026"]
+}
+
+test "on a phone, a tap forgives an off day, and the tabs stay under her finger" {
+  set_time_limit(120s)
+  (width, height) = each((390, 800), (320, 568))
+  tab = open_table(table_of(off_days))
+  tab.resize(width, height)
+  strip = tab.bounding_box(css(".controls"))
+  tab.tap(role(:tab, "Ideal"))
+  expect tab.bounding_box(css(".controls")) == strip
+  tab.tap(forgive)
+  expect headline(tab) == "10 perfect days out of 10"
 }

@@ -18,7 +18,11 @@ pub const in_turn: List<(Text, Text)> = [
   ("Cedar", ".......###"),
 ]
 
-// A `#` suits a picnic, a `?` would but has no reading for rain, and a `.` is cold and windy.
+// With two moves and stays of two days, every day can be perfect only if she forgives Ash's two.
+pub const off_days: List<(Text, Text)> = [("Ash", "#w#r#....."), ("Birch", ".###.#####")]
+
+// A `#` suits a picnic, a `?` would but has no reading for rain, and a `.` is cold and windy. A `w`
+// is only too windy, an `r` too wet and an `h` too hot, and a `b` is both windy and wet.
 pub fn table_of(towns: [(Text, Text)]) -> Text {
   var text = "town,date,warmth,wind,rain\n"
   for (name, marks) in towns {
@@ -26,6 +30,10 @@ pub fn table_of(towns: [(Text, Text)]) -> Text {
       readings = match mark {
         '#' => "22,10,0"
         '?' => "22,10,"
+        'w' => "22,30,0"
+        'r' => "22,10,5"
+        'h' => "30,10,0"
+        'b' => "22,30,5"
         else => "5,30,0"
       }
 
@@ -78,6 +86,8 @@ pub fn open_table(text: Str, is_animated: Bool = false) -> BrowserTab {
   tab.click("Chase this weather")
   tab
 }
+
+pub const forgive: Text = "Forgive an off day"
 
 pub fn welcome_any_weather(tab: BrowserTab) {
   tab.type("Least warmth", "-10")

@@ -16,7 +16,8 @@ pub data Leg {
 
 pub Leg is fields.Fields
 
-// The leg names the stay's town and dates, and counts the days that are perfect there, forgiven or not.
+// The leg names the stay's town and dates, and counts the days that are perfect there, forgiven or
+// not.
 spec fn tells_of(leg: Leg, stay: Stay, journey: Journey) -> Bool {
   town = journey.records.towns.get(stay.town) else return false
   leg.town == town.name

@@ -1,6 +1,7 @@
 import test_tabs { BrowserTab, css }
 import ./driver {
-  dawn_x, day_x, joined_y, map_sites, open_table, open_three_towns, table_of, town_y,
+  dawn_x, day_x, forgive, joined_y, map_sites, off_days, open_table, open_three_towns, table_of,
+  town_y,
 }
 
 // It paints nothing, and the tests read the calls that were made to it.
@@ -51,6 +52,14 @@ test "each ribbon has its name and its count beside it"
 
   no_route = painted_by(tab, () => tab.type("Shortest stay", "11"))
   expect beside(no_route, joined_y) == [] and beside(no_route, town_y(0)).size == 2
+}
+
+test "the counts take in forgiven days" with test_tabs, Lettering = FakeLettering {} {
+  tab = open_table(table_of(off_days))
+  words = painted_by(tab, () => tab.click(forgive))
+  expect beside(words, joined_y) == ["Your year", "10 perfect days"]
+  expect beside(words, town_y(0)) == ["Ash", "5 perfect days"]
+  expect beside(words, town_y(1)) == ["Birch", "8 perfect days"]
 }
 
 test "on a phone, they're above it" with test_tabs, Lettering = FakeLettering {} {

@@ -61,6 +61,7 @@ pub fn covered_height() -> F64 {
 view Day(day: Size, town: Size) {
   live weather: Weather = state.journey.records.towns[town].days[day]
   live is_perfect = state.journey.matches.rows[town][day]
+  live is_forgiven = state.journey.ideal.forgives(state.journey.records.towns[town].days, day)
 
   <p class="place">
     <strong style.color="hsl({colors.town_hue(town)} 64% 78%)">
@@ -69,7 +70,7 @@ view Day(day: Size, town: Size) {
     " "
     <small class.perfect={@is_perfect}>
       {short_date(state.journey.records.date(day))}
-      if @is_perfect { ", a perfect day" }
+      if @is_forgiven { ", forgiven" } else if @is_perfect { ", a perfect day" }
     </small>
   </p>
   for measure in Measure.all {

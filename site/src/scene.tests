@@ -1,7 +1,7 @@
 import test_tabs { BrowserTab, TestColor, css, wait }
 import ./driver {
-  add_plan, dawn_x, day_x, headline, joined_y, open_table, open_three_towns, table_of, town_y,
-  welcome_any_weather,
+  add_plan, dawn_x, day_x, forgive, headline, joined_y, off_days, open_table, open_three_towns,
+  table_of, town_y, welcome_any_weather,
 }
 import ./samples { stay_out }
 
@@ -69,6 +69,15 @@ test "the thread and the joined ribbon follow the route as the limits change" {
   tab.type("Most moves", "0")
   expect threaded_towns(tab) == "CCCCCCCCCC"
   expect ribbon_at(tab, joined_y) == "C..C.CC.C."
+}
+
+test "a forgiven day blooms, on its town's ribbon and on the joined one" {
+  tab = open_table(table_of(off_days))
+  expect ribbon_at(tab, town_y(0)) == "A.A.A....."
+  tab.click(forgive)
+  expect ribbon_at(tab, town_y(0)) == "AAAAA....."
+  expect ribbon_at(tab, town_y(1)) == ".BBB.BBBBB"
+  expect ribbon_at(tab, joined_y) == "AAAAABBBBB"
 }
 
 // Opens one town, Ash. Each row is a day of January, and then its warmth, wind and rain.

@@ -47,6 +47,8 @@ pub fn set_mood(mood: Mood) { @saved_wishes.change(it => it.spans = mood.spans(i
 
 pub fn set_system(system: System) { @saved_wishes.change(it => it.switch_to(system)) }
 
+pub fn set_forgiving(is_on: Bool) { @saved_wishes.change(it => it.forgives_off_day = is_on) }
+
 pub fn set_most_moves(moves: MoveCount) { @saved_wishes.change(it => it.most_moves = moves) }
 
 pub fn set_shortest_stay(days: StayLength) { @saved_wishes.change(it => it.shortest_stay = days) }

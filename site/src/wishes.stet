@@ -50,7 +50,14 @@ pub fn Mood.spans(self, system: System) -> Spans {
 
 fn span_of(ends: (i16, i16)) -> Span { Span { low: ends.0, high: ends.1 } }
 
-pub data Wishes { system: System, spans: Spans, most_moves: MoveCount, shortest_stay: StayLength }
+pub data Wishes {
+  system: System,
+  spans: Spans,
+  most_moves: MoveCount,
+  shortest_stay: StayLength,
+  forgives_off_day: Bool = false,
+}
+
 pub Wishes is Json
 
 pub fn Wishes.new() -> Wishes {
@@ -58,10 +65,13 @@ pub fn Wishes.new() -> Wishes {
 }
 
 pub fn Wishes.ideal(self) -> Ideal {
+  claim result.forgives_off_day == @forgives_off_day
+
   Ideal {
     warmth: Dial(@system, :warmth).band(@spans.warmth),
     wind: Dial(@system, :wind).band(@spans.wind),
     rain: Dial(@system, :rain).band(@spans.rain),
+    forgives_off_day: @forgives_off_day,
   }
 }
 
