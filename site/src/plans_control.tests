@@ -1,7 +1,7 @@
 import test_tabs { BrowserTab, css, open_tab }
 import ./driver {
   add_plan, advice, change_text, headline, in_turn, itinerary_rows, listed_plans, open_in_turn,
-  remove_first_plan, summary, table_of, towns_visited,
+  off_days, open_table, paste, remove_first_plan, summary, table_of, towns_visited,
 }
 import ./samples { be_in, stay_out }
 
@@ -37,6 +37,41 @@ test "the continent and her towns each have their own plans, and a new continent
   expect tab.value("Home") == "" and listed_plans(tab) == [] and summary(tab).starts_with("With ")
   tab.click("Your towns")
   expect (tab.value("Home"), headline(tab)) == ("Ash", "7 perfect days out of 10")
+}
+
+test "forgetting her towns forgets their home and plans, and leaves the continent's" {
+  set_time_limit(120s)
+  tab = open_table(table_of(off_days))
+  tab.type("Home", "Ash")
+  add_plan(tab, stay_out("Birch", 4, 5))
+  tab.click("Continent")
+  tab.type("Home", "Beleth")
+  add_plan(tab, stay_out("Maray", 1, 31))
+  tab.click(each("Your towns", "Continent"))
+  paste(tab, "")
+  tab.click("Forget my towns")
+  change_text(tab, table_of(off_days))
+  expect tab.value("Home") == "" and listed_plans(tab) == []
+  expect headline(tab) == "8 perfect days out of 10"
+  tab.click("Continent")
+  expect tab.value("Home") == "Beleth" and listed_plans(tab).size == 1
+
+  // A new continent clears the continent's, even while her own towns are shown.
+  tab.click("Your towns")
+  tab.type("Home", "Ash")
+  tab.click("New continent")
+  expect tab.value("Home") == ""
+  tab.click("Your towns")
+  expect tab.value("Home") == "Ash"
+}
+
+test "blanking the text forgets no plan unless she goes through with it" {
+  tab = open_in_turn()
+  tab.type("Home", "Ash")
+  paste(tab, "")
+  tab.click("Close")
+  tab.reload()
+  expect tab.value("Home") == "Ash"
 }
 
 test "home follows its town's name and the records' ends, and waits if its town is gone" {

@@ -91,5 +91,8 @@ pub fn use_draft() {
   // The draft goes first, since the browser may not have room for a large table twice.
   discard_draft()
   @saved_pasted.set(weather)
+
+  // Using a blank draft is how she forgets her towns, and their plans go with them.
+  if weather.text.is_blank() { @pasted_plans.set(Plans {}) }
   show_pasted(true)
 }
