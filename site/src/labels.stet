@@ -28,8 +28,8 @@ pub fn paint_calendar(pen: Pen, layout: Layout, records: Records) {
   }
 }
 
-// A ribbon's name, and how many perfect days it has.
-pub fn paint_title(pen: Pen, layout: Layout, lane: Lane, name: Str, color: Str, score: Int) {
+// A ribbon's name, and how many perfect days it has. The joined one has no score without a route.
+pub fn paint_title(pen: Pen, layout: Layout, lane: Lane, name: Str, color: Str, score: Int?) {
   room = if layout.is_narrow() { layout.width / 2.0 } else { layout.left() - 10.0 }
   y = lane.middle - if layout.is_narrow() { lane.height / 2.0 + 6.0 } else { 2.0 }
   pen.font = name_font(15)
@@ -43,7 +43,8 @@ pub fn paint_title(pen: Pen, layout: Layout, lane: Lane, name: Str, color: Str, 
   }
 
   pen.font = small_font
-  write(pen, score.with_noun("perfect day", "perfect days"), score_at, colors.soft_ink)
+  count = score.map(days => days.with_noun("perfect day", "perfect days")) else "no route"
+  write(pen, count, score_at, colors.soft_ink)
 }
 
 // The town's name under a piece of the joined ribbon.

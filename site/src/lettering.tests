@@ -51,7 +51,8 @@ test "each ribbon has its name and its count beside it"
   expect beside(too_hot, town_y(2)) == ["Cove", "0 perfect days"]
 
   no_route = painted_by(tab, () => tab.type("Shortest stay", "11"))
-  expect beside(no_route, joined_y) == [] and beside(no_route, town_y(0)).size == 2
+  expect beside(no_route, joined_y) == ["Your year", "no route"]
+  expect beside(no_route, town_y(0)).size == 2
 }
 
 test "the counts take in forgiven days" with test_tabs, Lettering = FakeLettering {} {

@@ -72,12 +72,13 @@ fn shade(pen: Pen, depth: F64) {
   pen.restore()
 }
 
-// A line of tacking shows where the joined ribbon will be.
+// A line of tacking shows where the joined ribbon will be. With no route, it holds bare cloth.
 fn Scene.paint_landing_place(self, pen: Pen) {
-  best = @show.journey.route else return
-  labels.paint_title(pen, @layout, joined_lane, "Your year", colors.gold, best.score)
+  route = @show.journey.route
+  labels.paint_title(pen, @layout, joined_lane, "Your year", colors.gold, route?.score)
   pen.begin_path()
   ribbon.add_outline(pen, @layout, joined_lane, 0, @layout.day_count)
+  if route is none { fill_with(pen, colors.cloth) }
   pen.set_line_dash([5, 6])
   stroke_with(pen, "{colors.gold}70", 1.0)
   pen.set_line_dash(List<F64>())

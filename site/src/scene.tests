@@ -71,6 +71,14 @@ test "the thread and the joined ribbon follow the route as the limits change" {
   expect ribbon_at(tab, joined_y) == "C..C.CC.C."
 }
 
+test "while no route fits, the joined ribbon is bare cloth from end to end" {
+  tab = open_three_towns()
+  tab.type("Shortest stay", "11")
+  expect ribbon_at(tab, joined_y) == ".........."
+  tab.type("Shortest stay", "2")
+  expect ribbon_at(tab, joined_y) == "AAAC.CCBBB"
+}
+
 test "a forgiven day blooms, on its town's ribbon and on the joined one" {
   tab = open_table(table_of(off_days))
   expect ribbon_at(tab, town_y(0)) == "A.A.A....."
