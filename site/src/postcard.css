@@ -25,6 +25,7 @@
 
 p { display: grid; line-height: 1.3; }
 .hint { grid-column: 1 / -1; color: var(--soft-ink); }
+.brief { display: none; }
 .note { grid-column: 1 / -1; display: block; overflow: hidden; font-size: 0.8rem; text-overflow: ellipsis; white-space: nowrap; }
 .perfect { color: var(--gold); }
 .spoiler small { color: #ff9d9d; }
@@ -43,7 +44,17 @@ strong {
   .postcard { bottom: calc(var(--controls-height) + 0.5rem); }
 }
 
+/* Until it has a day to tell of, it's one slim row that hides little of the ribbons. */
+@media (max-width: 56rem) {
+  .postcard:has(.hint) { flex-direction: row; align-items: center; gap: 0.5rem; padding-block: 0.25rem; }
+  .postcard:has(.hint) .message { min-height: 0; }
+  .postcard:has(.hint) button { min-width: 0; }
+  .hint { font-size: 0.8rem; }
+}
+
 @media (max-width: 40rem) {
+  .hint { display: none; }
+  .brief { display: grid; }
   .postcard { flex-direction: column; align-items: stretch; padding: 0.5rem 0.75rem; }
   .message { grid-template-columns: repeat(3, minmax(0, 1fr)); min-height: 4rem; }
   .planned { min-height: 4.8rem; }

@@ -34,6 +34,7 @@ pub view Postcard() {
         <p class="hint">
           "Point at a ribbon, or use the arrow keys on it, to read a day’s weather."
         </p>
+        <p class="hint brief">"Tap a ribbon to read a day’s weather."</p>
       }
     </div>
     <button

@@ -70,6 +70,24 @@ test "on a phone, a tap on the first of 24 towns shows its weather" {
   expect_row_in_sight(tab, 1, 24, 800)
 }
 
+test "on a phone, the card is slimmer than one ribbon's row until a day is picked" {
+  set_time_limit(180s)
+  tab = open_towns(24)
+  tab.type("Home", each("None", "Town 0"))
+  for (width, height) in [(800, 360), (320, 568), (390, 800)] {
+    tab.resize(width, height)
+    expect tab.bounding_box(css(".postcard")).height <= 46.0
+    expect not tab.overflows_horizontally(css("html, .postcard"))
+    expect tab.texts(css(".postcard p")).size == 1 and tab.is_visible("Travel the year")
+  }
+
+  expect tab.is_visible("Tap a ribbon to read a day’s weather.")
+  tab.finger_down(css("#ribbons"), 60.0, 180.0)
+  tab.finger_up()
+  expect tab.texts(css(".postcard p")).size == 4
+  expect_row_in_sight(tab, 1, 24, 800)
+}
+
 // There's one on each side of every width at which the layout changes, and some are very short.
 const windows: List<(Int, Int)> = [
   (1920, 1080), (897, 400), (896, 700), (800, 360), (641, 500), (640, 340), (320, 568), (320, 256),
