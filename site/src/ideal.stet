@@ -47,27 +47,26 @@ pub fn Ideal.is_met_by(self, weather: Weather) -> Bool {
     and @fit(weather, :rain) == :within
 }
 
-// Whether all three readings were taken, and just one is outside its range.
-fn Ideal.is_missed_once_by(self, weather: Weather) -> Bool {
-  claim result
-    == (weather.is_complete()
-      and Int(is_inside(weather.warmth, @warmth))
-          + Int(is_inside(weather.wind, @wind))
-          + Int(is_inside(weather.rain, @rain))
-        == 2)
+// How many of the three readings are in their ranges.
+spec fn Ideal.marks_for(self, weather: Weather) -> Int {
+  Int(is_inside(weather.warmth, @warmth))
+    + Int(is_inside(weather.wind, @wind))
+    + Int(is_inside(weather.rain, @rain))
+}
 
-  weather.is_complete() and Measure.all.count(measure => @fit(weather, measure) != :within) == 1
+// All of the day's readings were taken, just one misses, and none does on the day before or after.
+spec fn Ideal.is_off_day(self, days: [Weather], day: Int) -> Bool {
+  0 < day < days.size - 1
+    and days[day].is_complete()
+    and @marks_for(days[day - 1]) == 3
+    and @marks_for(days[day]) == 2
+    and @marks_for(days[day + 1]) == 3
 }
 
 // `days` are all of one town's recorded days.
 pub fn Ideal.forgives(self, days: [Weather], day: Int) -> Bool {
   require 0 <= day < days.size
-  claim result
-    == (@forgives_off_day
-      and day != 0
-      and day != days.size - 1
-      and @is_missed_once_by(days[day])
-      and every other in [day - 1, day + 1] { @is_met_by(days[other]) })
+  claim result == (@forgives_off_day and @is_off_day(days, day))
 
   // The card never says that it forgives a day that had nothing wrong with it.
   claim if result { not @is_met_by(days[day]) }
@@ -76,13 +75,14 @@ pub fn Ideal.forgives(self, days: [Weather], day: Int) -> Bool {
     and 0 < day < days.size - 1
     and @is_met_by(days[day - 1])
     and @is_met_by(days[day + 1])
-    and @is_missed_once_by(days[day])
+    and days[day].is_complete()
+    and Measure.all.count(measure => @fit(days[day], measure) != :within) == 1
 }
 
 // Whether a day counts as perfect, on its own readings or by being forgiven.
 pub fn Ideal.is_perfect(self, days: [Weather], day: Int) -> Bool {
   require 0 <= day < days.size
-  claim result == (@is_met_by(days[day]) or @forgives(days, day))
+  claim result == (@marks_for(days[day]) == 3 or (@forgives_off_day and @is_off_day(days, day)))
 
   // With the switch off only its own readings matter, and turning it on takes no day away.
   claim if not @forgives_off_day { result == @is_met_by(days[day]) }

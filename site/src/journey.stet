@@ -147,6 +147,26 @@ pub fn Journey.headline(self) -> Text {
   "{best.score.with_noun("perfect day", "perfect days")} out of {@records.day_count}"
 }
 
+// Turning the switch on may change her route, but never loses it or lowers the headline.
+pub proof fn forgiving_costs_nothing(off: Journey, on: Journey) {
+  require on.ideal == Ideal { ..off.ideal, forgives_off_day: true }
+  require on.records == off.records and on.limits == off.limits and on.plans == off.plans
+  claim if off.route is some(before) { on.route is some(after) and after.score >= before.score }
+
+  // Her old route still fits, and each of its stays has at least the perfect days that it had.
+  stays = off.stays()
+  prove every stay in stays { stay.keeps(on.bindings) } by {
+    route.keeping_is_daily(stay, off.bindings)
+    route.keeping_is_daily(stay, on.bindings)
+  }
+
+  prove every stay in stays {
+    perfect_days_in(stay, off.matches) <= perfect_days_in(stay, on.matches)
+  }
+
+  prove perfect_days(stays, off.matches) <= perfect_days(stays, on.matches)
+}
+
 const no_such_day: Text = "No town ever has such a day. Try widening a range."
 
 pub fn Journey.summary(self) -> Text {
