@@ -227,6 +227,7 @@ fn Journey.cost_of_plans(self, best: BestRoute) -> Text {
   proved require @route == best
   claim @tells_cost(result, best)
 
+  prove every stay in best.stays { perfect_days_in(stay, @matches) >= 0 }
   price(@free_score(best), best.score)
 }
 
