@@ -1,6 +1,6 @@
 import test_tabs { BrowserTab, css }
 import ./driver {
-  add_plan, dawn_x, headline, itinerary_rows, open_table, open_three_towns, summary,
+  add_plan, dawn_x, forgive, headline, itinerary_rows, open_table, open_three_towns, summary,
 }
 import ./plans { Plan }
 import ./samples { date }
@@ -21,12 +21,14 @@ test "random use doesn't break it" {
   open_three_towns().run_random_steps(60)
 }
 
-// The fine weather moves on every 12 days, which leaves 6 for the last of 31 stays.
-fn open_largest() -> BrowserTab {
+// The fine weather moves on every 12 days, which leaves 6 for the last of 31 stays. If it's breezy,
+// every fourth day is too windy, starting with the second.
+fn open_largest(is_breezy: Bool = false) -> BrowserTab {
   var text = "town,date,warmth,wind,rain\n"
   for day, dated in date("2024-01-01").through(date("2024-12-31")) {
+    wind = if is_breezy and day % 4 == 1 { 30 } else { 10 }
     for town in 0..24 {
-      text += "Town {town},{dated},{if day / 12 % 24 == town { 22 } else { 5 }},10,0\n"
+      text += "Town {town},{dated},{if day / 12 % 24 == town { 22 } else { 5 }},{wind},0\n"
     }
   }
 
@@ -73,4 +75,15 @@ test "with a home and the most plans too, they get their best route or the neare
   expect summary(tab) == "Your plans cost 17 perfect days. Without them, you’d have 366."
   tab.type("Shortest stay", "120")
   expect summary(tab).ends_with("They would with 30 moves and a shortest stay of 12 days.")
+}
+
+test "at the largest size, every breezy day of her route is forgiven but the year's last" {
+  set_time_limit(180s)
+  tab = open_largest(is_breezy: true)
+  tab.type("Most moves", "30")
+  tab.type("Shortest stay", "6")
+  expect headline(tab) == "274 perfect days out of 366"
+  tab.click(forgive)
+  expect headline(tab) == "365 perfect days out of 366"
+  expect itinerary_rows(tab)[30] == "Town 6 Dec 26 – Dec 31 5 of 6"
 }
