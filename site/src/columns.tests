@@ -1,0 +1,49 @@
+// What the page makes of a pasted header, from the dialog to the day's card.
+import test_tabs { BrowserTab, css, open_tab }
+import ./driver { headline, paste }
+
+with test_tabs
+
+fn open_for_a_day() -> BrowserTab {
+  tab = open_tab("/")
+  tab.type("Shortest stay", "1")
+  tab
+}
+
+// Returns the readings on the day's card.
+fn chase(tab: BrowserTab, header: Str, cells: Str) -> Text {
+  paste(tab, "# A\n{header}\n2026-01-01,{cells}")
+  tab.click("Chase this weather")
+  tab.press_in(css("#ribbons"), "down")
+  tab.texts(css(".postcard b")).join(", ")
+}
+
+test "a name in camel case doesn't make a bad day perfect" {
+  set_time_limit(120s)
+  tab = open_for_a_day()
+  for (header, cells, card) in [
+    ("date,temperatureMin,temperatureMax,windSpeed,precip", "20,34,10,0", "34 °C, 10 km/h, 0 mm"),
+    ("date,TempLowF,TempHighF,WindAvgMPH,PrecipIn", "68,95,5,0", "35 °C, 8.05 km/h, 0 mm"),
+    ("date,temp,wind,precipRate,precipTotal", "22,5,0.5,8", "22 °C, 5 km/h, 8 mm"),
+    ("date,temp,windBearing,windSpeed,rain", "22,10,60,0", "22 °C, 60 km/h, 0 mm"),
+  ] {
+    expect chase(tab, header, cells) == card
+    expect headline(tab) == "0 perfect days out of 1"
+  }
+}
+
+test "abbreviations, gusts, minutes, and a low or a rate by itself are all read" {
+  set_time_limit(120s)
+  tab = open_for_a_day()
+  for (header, cells) in [
+    ("Date,tMin,tMax,WSpd,Prcp", "12,22,5,0"),
+    (
+      "Date,MinTemp,MaxTemp,Rainfall,WindGustDir,WindGustSpeed,WindSpeed9am,RainToday",
+      "12,22,0,NW,44,5,No",
+    ),
+    ("date,Min temp,Wind speed (10 min mean),Wind direction,Rain rate", "22,5,270,0"),
+  ] {
+    expect chase(tab, header, cells) == "22 °C, 5 km/h, 0 mm"
+    expect headline(tab) == "1 perfect day out of 1"
+  }
+}
