@@ -12,7 +12,7 @@ pub fn Header.read(cells: [Text], system: System) -> Header? {
   Header {
     width: cells.size,
     date: try find_date(cells),
-    town: find_named(cells, ["town", "city", "place", "name", "location", "station"]),
+    town: find_named(cells, town_words),
     warmth: try find_column(cells, :warmth, system),
     wind: try find_column(cells, :wind, system),
     rain: try find_column(cells, :rain, system),
@@ -39,22 +39,66 @@ pub fn Header.describe(self) -> Text {
 
 fn Column.describe(self) -> Text { "“{@name}” in {@unit.symbol}" }
 
-// "Wind_speed (km/h)" has the words wind, speed, km and h.
+// "Wind_speed (mph)" and "windSpeedMph" both have the words wind, speed and mph.
 fn words_of(name: Str) -> List<Text> {
-  var spaced = ""
-  for char in name.lower_ascii().chars {
-    spaced.push_char(if char is 'a'..='z' { char } else { ' ' })
+  var words = List<Text>(), start = 0
+  for at in 0..=name.size {
+    if at < name.size and is_letter(name[at]) { continue }
+    if start < at { words += parts_of(name[start..at]) }
+    start = at + 1
   }
 
-  spaced.words().map(word => "{word}")
+  words
 }
 
-fn find_date(cells: [Text]) -> Size? { find_named(cells, ["date", "datetime", "time", "day"]) }
+fn is_letter(byte: u8) -> Bool { byte is 'a'..='z' | 'A'..='Z' }
 
-// Earlier words are preferred to later ones.
-fn find_named(cells: [Text], words: [Str]) -> Size? {
+// "WindMPHAvg" has the parts wind, mph and avg.
+fn parts_of(letters: Str) -> List<Text> {
+  var parts = List<Text>(), start = 0
+  for end in 1..=letters.size {
+    if end < letters.size and not begins_part(letters, end) { continue }
+    part = letters[start..end].lower_ascii()
+    if edit parts.last() is some(last) and are_one_word(last, part) {
+      last += part
+    } else {
+      parts.push(part)
+    }
+
+    start = end
+  }
+
+  parts
+}
+
+fn begins_part(letters: Str, at: Size) -> Bool {
+  letters[at] is 'A'..='Z'
+    and (letters[at - 1] is 'a'..='z' or letters.bytes.get(at + 1) is some('a'..='z'))
+}
+
+// A capital doesn't part a word that the page knows, as in "tMax", "WSpd" or "KMph".
+fn are_one_word(first: Str, second: Str) -> Bool {
+  whole = "{first}{second}"
+  (key_words.any(word => whole.starts_with(word))
+      and not key_words.any(word => first.starts_with(word)))
+    or Measure.all.any(measure => unit_named(measure, whole) is not none)
+    or speed_named(whole, "h") is not none
+}
+
+const date_words: List<Text> = ["date", "datetime", "time", "day"]
+const town_words: List<Text> = ["town", "city", "place", "name", "location", "station"]
+
+const key_words: List<Text> = date_words
+  + town_words
+  + Measure.all.flat_map(measure => stems(measure).words().map(stem => "{stem}"))
+
+fn find_date(cells: [Text]) -> Size? { find_named(cells, date_words) }
+
+// Earlier words are preferred to later ones, and "time" to "sunriseTime".
+fn find_named(cells: [Text], words: [Text]) -> Size? {
   for word in words {
-    if cells.find_where(cell => is_named(cell, word)) is some(at) { return at }
+    candidates = cells.filter(cell => is_named(cell, word))
+    if candidates.min_by(cell => words_of(cell).size > 1) is some(name) { return cells.find(name) }
   }
 
   none
@@ -89,7 +133,9 @@ table decoy_words(measure: Measure) -> Str {
   :rain   => "days"
 }
 
-fn has_word(name: Str, wanted: Str) -> Bool { wanted.words().any(word => words_of(name).has(word)) }
+fn has_word(name: Str, wanted: Str) -> Bool {
+  words_of(name).any(word => wanted.words().any(other => other == word))
+}
 
 fn has_stem(name: Str, wanted: Str) -> Bool {
   words_of(name).any(word => wanted.words().any(stem => word.starts_with(stem)))
@@ -118,7 +164,7 @@ fn is_just_high(name: Str) -> Bool {
   has_stem(name, "high")
     and words_of(name).all(
       word => has_stem(word, "high daily day deg")
-        or word == "in"
+        or word is "in" | "t"
         or unit_named(:warmth, word) is not none
     )
 }
@@ -135,14 +181,7 @@ fn find_column(cells: [Text], measure: Measure, system: System) -> Column? {
 
 // "WindMax (km/h)" has the words wind, max, km, per and h.
 fn unit_words(name: Str) -> List<Text> {
-  var spaced = "", follows_lower = false
-  for char in name.replace("℃", " c").replace("℉", " f").replace("/", " per ").chars {
-    if follows_lower and char is 'A'..='Z' { spaced.push(' ') }
-    spaced.push_char(char)
-    follows_lower = char is 'a'..='z'
-  }
-
-  words_of(spaced)
+  words_of(name.replace("℃", " c").replace("℉", " f").replace("/", " per "))
 }
 
 // If a name has several units, the last one counts.
