@@ -47,3 +47,22 @@ test "abbreviations, gusts, minutes, and a low or a rate by itself are all read"
     expect headline(tab) == "1 perfect day out of 1"
   }
 }
+
+test "a low doesn't win over its high, nor a rate over the rain, in either order" {
+  set_time_limit(180s)
+  tab = open_for_a_day()
+  (hot, windy, wet) = ("35 °C, 6 km/h, 0 mm", "22 °C, 60 km/h, 0 mm", "22 °C, 6 km/h, 8 mm")
+  for (names, cells, others, other_cells, card) in [
+    ("Min temp,Max temp (24 hours)", "22,35", "wind,rain", "6,0", hot),
+    ("Temp Lo,Temp Hi", "22,35", "wind,rain", "6,0", hot),
+    ("Minneapolis temp min,Minneapolis temp max", "22,35", "wind,rain", "6,0", hot),
+    ("Min wind,Max wind (10 min mean)", "5,60", "temp,rain", "22,0", windy),
+    ("Rain rate,Rain (24 hours)", "0.5,8", "temp,wind", "22,6", wet),
+  ] {
+    expect chase(tab, "date,{names},{others}", "{cells},{other_cells}") == card
+    expect headline(tab) == "0 perfect days out of 1"
+    expect chase(tab, "date,{swapped(names)},{others}", "{swapped(cells)},{other_cells}") == card
+  }
+}
+
+fn swapped(pair: Str) -> Text { pair.split(',').list().reversed().join(",") }
