@@ -2,7 +2,8 @@
 import ./units { System, Unit, unit_for }
 import ./weather { Measure }
 
-pub data Column { at: Size, name: Text, unit: Unit }
+// If the column is a low or a rate, `rival` names another that may be the high or the amount.
+pub data Column { at: Size, name: Text, unit: Unit, rival: Text? }
 
 pub data Header { width: Size, date: Size, town: Size?, warmth: Column, wind: Column, rain: Column }
 
@@ -33,6 +34,14 @@ pub fn Header.strange_column(self) -> Str? {
   none
 }
 
+pub fn Header.column(self, measure: Measure) -> read Column {
+  match measure {
+    :warmth => @warmth
+    :wind => @wind
+    :rain => @rain
+  }
+}
+
 pub fn Header.describe(self) -> Text {
   "Warmth is {@warmth.describe()}, wind is {@wind.describe()}, and rain is {@rain.describe()}."
 }
@@ -44,11 +53,29 @@ fn words_of(name: Str) -> List<Text> {
   var words = List<Text>(), start = 0
   for at in 0..=name.size {
     if at < name.size and is_letter(name[at]) { continue }
-    if start < at { words += parts_of(name[start..at]) }
+    if start < at {
+      var parts = parts_of(name[start..at])
+      if last_number(name[..start]) is some(number) { parts[0] = after_number(number, parts[0]) }
+      words += parts
+    }
+
     start = at + 1
   }
 
   words
+}
+
+fn last_number(text: Str) -> Int? {
+  bytes = text.trim_end_chars(ascii_set(" _-")).bytes
+  start = bytes.find_last_where(byte => not byte.is_digit()).map(at => at + 1) else 0
+  bytes[start..].parse_digits(10)
+}
+
+// "Rain (24 hours)" doesn't count hours, and "Wind (10 min mean)" isn't a low.
+table after_number(number: Int, word: Str) -> Str {
+  24     | "h" or "hr" or "hour" or "hours" => "daily"
+  1..=60 | "min"                            => "minutes"
+  _      | _                                => word
 }
 
 fn is_letter(byte: u8) -> Bool { byte is 'a'..='z' | 'A'..='Z' }
@@ -137,21 +164,79 @@ fn has_word(name: Str, wanted: Str) -> Bool {
   words_of(name).any(word => wanted.words().any(other => other == word))
 }
 
-fn has_stem(name: Str, wanted: Str) -> Bool {
-  words_of(name).any(word => wanted.words().any(stem => word.starts_with(stem)))
+fn has_stem(name: Str, wanted: Str) -> Bool { count_stems(name, wanted) > 0 }
+
+fn count_stems(name: Str, wanted: Str) -> Int {
+  words_of(name).count(word => wanted.words().any(stem => word.starts_with(stem)))
 }
 
-// The day's high is what she'd feel, so it's preferred to an average, and that to a low or a gust.
-// Rain is wanted as the day's total, and not at its heaviest.
-fn preference(name: Str, measure: Measure) -> Int {
-  if measure == :rain { return Int(has_stem(name, "min max low high rate")) }
-  if has_stem(name, "min tempmin low gust windgust apparent feels") { return 2 }
-  if has_stem(name, "max tmax tempmax high") { 0 } else { 1 }
+const low_marks = "min minimum lo low lowest"
+const high_marks = "max maximum hi high highest"
+const rate_marks = "rate intensity hourly"
+
+// A mark is a word of its own, or is run together with the measure's, as in "tempmin".
+fn count_marks(name: Str, measure: Measure, marks: Str) -> Int {
+  words_of(name).count(
+    word => marks.words().any(
+      mark => word == mark
+        or (mentions(word, measure)
+          and (word.ends_with(mark) or (mark.size > 2 and word.contains(mark))))
+    )
+  )
+}
+
+fn mentions(word: Str, measure: Measure) -> Bool {
+  stems(measure).words().any(stem => word.contains(stem))
+}
+
+// This is below 0 for a low. Marks are counted, since a name such as "High Point" adds its own.
+fn height(name: Str, measure: Measure) -> Int {
+  count_marks(name, measure, high_marks) - count_marks(name, measure, low_marks)
+}
+
+fn is_rate(name: Str, measure: Measure) -> Bool {
+  phrase = "{unit_words(name).join(" ")} "
+  measure == :rain
+    and (count_marks(name, measure, rate_marks) > 0
+      or [" per h ", " per hr ", " per hour "].any(ending => phrase.contains(ending)))
+}
+
+// These mark a column that will do if there's no plainer one. Rain is wanted as the day's total,
+// and not at its heaviest.
+table makeshift_stems(measure: Measure) -> Str {
+  :warmth or :wind => "gust windgust apparent feels"
+  :rain            => "min max low high rate"
+}
+
+// The least is preferred. The day's high is what she'd feel, so it comes before an average, and a
+// low or a rate comes last. A word that only begins as a mark does, such as "maxima", breaks a tie.
+fn preference(name: Str, measure: Measure) -> (Bool, Bool, Int, Int, Int) {
+  (
+    is_rate(name, measure),
+    height(name, measure) < 0,
+    count_stems(name, makeshift_stems(measure)),
+    -height(name, measure),
+    count_stems(name, "min low") - count_stems(name, "max high"),
+  )
+}
+
+// Whether `other` may be the high of which `name` is the low, or the amount of which it's the rate.
+// That goes for a column that was passed over too, since a harmless word can look like a decoy.
+fn is_rival(other: Str, name: Str, measure: Measure) -> Bool {
+  is_about_measure = words_of(other).any(word => mentions(word, measure))
+    or (measure == :warmth and is_just(other, high_marks))
+  is_about_else = has_word(other, "dew dewpoint chance prob probability precipprob")
+    or (measure == :rain and other.contains("(%)"))
+  if other == name or not is_about_measure or is_about_else { return false }
+  if is_rate(name, measure) and not is_rate(other, measure) { return true }
+  count_marks(name, measure, low_marks) > 0
+    and count_marks(other, measure, high_marks) > 0
+    and height(name, measure) <= min(0, height(other, measure))
 }
 
 fn measure_named(name: Str) -> Measure? {
   if has_stem(name, decoy_stems) or name.has('%') { return none }
-  if is_just_high(name) { return :warmth }
+  if is_just(name, "high") { return :warmth }
   measure = try [Measure.rain, Measure.wind, Measure.warmth].first_where(
     measure => has_stem(name, stems(measure))
   )
@@ -160,10 +245,10 @@ fn measure_named(name: Str) -> Measure? {
 }
 
 // "Daily high (°F)" is the warmth, but "humidity high" isn't.
-fn is_just_high(name: Str) -> Bool {
-  has_stem(name, "high")
+fn is_just(name: Str, marks: Str) -> Bool {
+  has_stem(name, marks)
     and words_of(name).all(
-      word => has_stem(word, "high daily day deg")
+      word => has_stem(word, "{marks} daily day deg")
         or word is "in" | "t"
         or unit_named(:warmth, word) is not none
     )
@@ -176,6 +261,7 @@ fn find_column(cells: [Text], measure: Measure, system: System) -> Column? {
     at: try cells.find(name),
     name,
     unit: unit_in(name, measure) else unit_for(system, measure),
+    rival: cells.first_where(other => is_rival(other, name, measure)),
   }
 }
 

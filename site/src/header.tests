@@ -249,3 +249,8 @@ test "a column that's named just for the date or the town is preferred to one th
   header = Header.read(["sunriseTime", "time", "cityId", "city", "temp", "wind", "rain"], :metric)
   expect header.map(it => (it.date, it.town else 0)) == some((1, 3))
 }
+
+test "a span of time is neither a decoy, a low nor a unit" {
+  expect described("date,temp,Max temp (24 hours),Max wind gust,Wind (10-min),Rain in 24 hours")
+    == "Warmth is “Max temp (24 hours)” in °C, wind is “Wind (10-min)” in km/h, and rain is “Rain in 24 hours” in mm."
+}

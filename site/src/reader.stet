@@ -140,6 +140,14 @@ fn Reader.read_header(edit self, line: Str) -> Bool {
     fail @problem("“{name}” is in a unit that this page can’t convert.")
   }
 
+  for measure in Measure.all {
+    column = header.column(measure)
+    rival = column.rival else continue
+    fail @problem(
+      "The {measure.name} could be “{column.name}” or “{rival}”. Rename the right one “{measure.name}”, with its unit."
+    )
+  }
+
   @note(header.describe())
   if @doubt.take() is some(doubt) {
     @note("Skipped the text from line {doubt.line} down to the header on line {@line}.")

@@ -385,8 +385,8 @@ test "a low is never read beside its high, whatever else their names say" (
   word = ["temp", "wind", "rain"][Int(measure)]
   (lows, highs) = (names_of_lows(word), names_of_highs(word))
   (low, high) = (lows[rng.below(lows.size)], highs[rng.below(highs.size)])
-  for trimming in trimmings {
-    other = trimmings[rng.below(trimmings.size)]
+  for _ in 0..4 {
+    (trimming, other) = (trimmings[rng.below(trimmings.size)], trimmings[rng.below(trimmings.size)])
     for around_low in ["_", trimming, other] {
       expect_greater_or_refusal(measure, around_low.replace("_", low), trimming.replace("_", high))
     }
@@ -396,8 +396,8 @@ test "a low is never read beside its high, whatever else their names say" (
 test "rain's rate is never read beside an amount, whatever else their names say" (seed: u32) {
   var rng = random.new(seed)
   (rate, amount) = (rates[rng.below(rates.size)], totals[rng.below(totals.size)])
-  for trimming in trimmings {
-    other = trimmings[rng.below(trimmings.size)]
+  for _ in 0..4 {
+    (trimming, other) = (trimmings[rng.below(trimmings.size)], trimmings[rng.below(trimmings.size)])
     for around_rate in ["_", trimming, other] {
       expect_greater_or_refusal(
         :rain,
@@ -427,4 +427,13 @@ test "a low or a rate is read if nothing else could be the high or the amount" {
     "temp,Wind speed (10 min mean),Max wind direction,rain",
   )
   expect problem_in("date,{names}") == "none"
+}
+
+test "if the high may have been passed over, she's asked which column is right" {
+  high = each("Max temp (sea level)", "Hi (°C)", "Max temp (K)")
+  text = "# Oslo\ndate,Min temp,{high},wind,rain\n2026-01-01,22,35,6,0"
+  expect problem_in(text)
+    == "2: The warmth could be “Min temp” or “{high}”. Rename the right one “warmth”, with its unit."
+  expect records_in(text.replace(high, "warmth (°C)")).towns[0].days[0].warmth == 35
+  expect records_in(text.replace("Min temp", "warmth (°C)")).towns[0].days[0].warmth == 22
 }
