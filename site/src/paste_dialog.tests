@@ -287,3 +287,44 @@ test "a trace and a calm are readings of 0, and a spreadsheet's error is a missi
   expect tab.texts(css(".rain output")) == ["1 mm or more"]
   expect town_scores(tab) == "Austin has 0."
 }
+
+fn verdict(tab: BrowserTab) -> Text { tab.texts(css(".verdict p")).join("") }
+
+fn oslo_and_bergen(header: Str) -> List<(Str, List<Text>)> {
+  [
+    ("Oslo.csv", ["# date,tmax,wind,rain", "2026-01-01,5,30,9"]),
+    ("Bergen.csv", ["{header}", "2026-01-01,22,15,0"]),
+  ]
+}
+
+test "a file doesn't get the columns of the one before, and she can rename its own" {
+  set_time_limit(120s)
+  order = each([0, 1].list(), [1, 0].list(), [1].list())
+  files = oslo_and_bergen("# date,t2m,rain,wind")
+  tab = open_files(order.map(at => files[at]))
+  expect verdict(tab).ends_with(": This header has no column for warmth.")
+  expect tab.is_disabled("Chase this weather")
+  tab.type("Daily weather", tab.value("Daily weather").replace("t2m", "warmth"))
+  expect tab.texts(css(".towns li")) == order.map(at => "{["Oslo", "Bergen"][at]}")
+  tab.click("Chase this weather")
+  expect headline(tab) == "0 perfect days out of 1"
+  for at in order {
+    tab.press_in(css("#ribbons"), "down")
+    expect tab.texts(css(".postcard b")).join(", ")
+      == ["5 °C, 30 km/h, 9 mm", "22 °C, 0 km/h, 15 mm"][at]
+  }
+}
+
+test "a refused header is told every measure that it lacks" {
+  tab = open_files(oslo_and_bergen("# date,t2m,tp,wind"))
+  expect verdict(tab).ends_with(": This header has no column for warmth or rain.")
+  tab.type("Daily weather", "# A\ndate,maxtemp_c,maxwind_kph,totalprecip_mm\n2026-01-01,22,5,0")
+  expect verdict(tab) == "Line 2: This header has no column for wind or rain."
+}
+
+test "tables that she pastes may share one header" {
+  tab = open_files([])
+  tab.paste("Daily weather", "# Oslo\n{heading}\n2026-01-01,22,5,0\n# Bergen\n2026-01-01,22,5,9")
+  tab.click("Chase this weather")
+  expect town_scores(tab) == "Oslo has 1. Bergen has 0."
+}
