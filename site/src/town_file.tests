@@ -98,3 +98,96 @@ test "a footer that she has to delete isn't a row, so a comment above it doesn't
   text = add_to("", "Oslo.csv", "# Source\n{heading}\n2026-01-01,20,5,0\n# Summary\n{footer}")
   expect names_in(text.replace(footer, "")) == ["Oslo"]
 }
+
+// What's above a file's rows, among them or below, whether or not it makes sense there.
+const oddments: List<Text> = [
+  "date,temp,wind,rain", "# date,rain,wind,temp (°F)", "date;wind;temp;rain", "date,t2m,rain,wind",
+  "# date,t2m,rain,wind", "#date,t2m,tp,wind", "date,temp,wind,rain,town", "# Source: X",
+  "#Latitude 59,9", "2027-01-08 09:30 export", "Total,1,2,3", "",
+]
+
+const file_names: List<Text> = ["Oslo.csv", "Bergen.csv", "Bath (date, temp, wind, rain).csv"]
+
+// Each file has a day of its own, so that none contradicts another.
+fn drawn_file(day: Int, edit rng: random.Rng) -> Text {
+  var lines = List<Text>()
+  for _ in 0..rng.below(3) { lines.push(oddments[rng.below(oddments.size)]) }
+  if rng.below(4) > 0 { lines.push(oddments[rng.below(2)]) }
+  for _ in 0..=rng.below(2) {
+    lines.push("2026-01-0{day},22,15,0")
+    if rng.below(4) == 0 { lines.push(oddments[rng.below(oddments.size)]) }
+  }
+
+  lines.join("\n")
+}
+
+// Why the text is refused, or else each day that has a reading.
+fn outcome_of(text: Str) -> (Text?, List<Text>) {
+  reading = reader.read(text, :metric) catch problem { return (problem.message, []) }
+  records = reading.sheet.records(2026) else return (none, [])
+  var days = List<Text>()
+  for town in records.towns {
+    for day, weather in town.days {
+      if weather is Weather { warmth: some(warmth), wind: some(wind), rain: some(rain) } {
+        days.push("{town.name} {records.date(day)} {warmth} {wind} {rain}")
+      }
+    }
+  }
+
+  (none, days.sorted())
+}
+
+test "a file is read as it is alone, whatever was added or typed before it" (seeds: [u32; 3]) {
+  var text = if seeds[0] % 2 == 0 { "" } else { "# Typed\nrain;wind;temp;date\n1;2;3;2026-01-09" }
+  var days = outcome_of(text).1
+  for number, seed in seeds {
+    var rng = random.new(seed)
+    (name, contents) = (file_names[rng.below(file_names.size)], drawn_file(number + 1, edit rng))
+    (problem, own_days) = outcome_of(add_to("", name, contents))
+    if problem is not none {
+      expect outcome_of(add_to(text, name, contents)).0 == problem
+      continue
+    }
+
+    text = add_to(text, name, contents)
+    days += own_days
+    expect outcome_of(text) == (none, days.sorted())
+  }
+}
+
+test "a header is told just what it lacks, with or without #, pasted or in a file" {
+  (known, lacking) = each(
+    ("t2m|rain|wind", "warmth"),
+    ("temp|rain|snow", "wind"),
+    ("temp|tp|wind", "rain"),
+    ("t2m|rain|ws", "warmth or wind"),
+    ("t2m|tp|wind", "warmth or rain"),
+    ("temp|tp|ws", "wind or rain"),
+    ("t2m|tp|ws", "warmth, wind or rain"),
+  )
+  for separator in [",", ";", "\t"] {
+    for mark in ["", "#", "# "] {
+      for above in ["", "# Source\n", "Export date|2026-02-01\n"] {
+        contents =
+          "{above}{mark}date|{known}\n# checked\n2026-01-01|22|15|0".replace("|", separator)
+        for before in ["", "# Oslo\n{heading}\n2026-01-01,5,30,9\n"] {
+          for text in [add_to(before, "Bergen.csv", contents), "{before}# Bergen\n{contents}"] {
+            expect outcome_of(text).0 == "This header has no column for {lacking}."
+          }
+        }
+      }
+    }
+  }
+}
+
+test "a comment that mentions the date isn't a header, unless the rows below it have no other" {
+  table = "{heading}\n2026-01-01,20,5,0"
+  contents = each(
+    "# date,t2m,tp,wind\n{table}",
+    "Export date,version\n2027-01-08,3\n{table}",
+    "{heading}\n# date,°C,km/h,mm\n2026-01-01,20,5,0",
+    "{table}\n# date,t2m,rain,wind",
+    "{heading},town\n2026-01-01,20,5,0,Oslo\n# date checked, wind mended\n2026-01-02,20,5,0,Oslo",
+  )
+  expect names_in(add_to("", "Oslo.csv", contents)) == ["Oslo"]
+}
