@@ -1,5 +1,5 @@
 // Reads pasted text, which is one or more tables. A table names its towns in a column, or else
-// comes after a title such as "# Lisbon".
+// comes after a title such as "# Lisbon". A divider keeps one file's tables from the next.
 import csv
 import time { Date }
 import unicode
@@ -28,12 +28,22 @@ type Reader {
   doubt: Problem? = none,
 }
 
+// Nothing above this line has any bearing on how the lines below it are read.
+pub const file_divider = "--- next file ---"
+
 // A column that doesn't name its unit is taken to be in `system`.
 pub fn read(text: Str, system: System) -> Reading fails Problem {
   var reader = Reader { system }
   for index, line in lines_of(text) {
     reader.line = index + 1
-    if reader.is_title(line.trim()) { reader.begin_town(line) } else { reader.read_line(line) }
+    if line.trim() == file_divider {
+      reader.raise_doubt()
+      reader = Reader { system, sheet: take reader.sheet, notes: take reader.notes }
+    } else if reader.is_title(line.trim()) {
+      reader.begin_town(line)
+    } else {
+      reader.read_line(line)
+    }
   }
 
   reader.raise_doubt()
@@ -46,11 +56,9 @@ pub fn lines_of(text: Str) -> List<Text> {
 
 pub type LineKind = title | header | header_with_town | row | other
 
-// What `read` would take each line for, if they came after the text `follows`. Unlike `read`, this
-// goes on past any mistake.
-pub fn kinds_of(lines: [Text], follows: Str) -> List<LineKind> {
+// What `read` would take each line for. Unlike `read`, this goes on past any mistake.
+pub fn kinds_of(lines: [Text]) -> List<LineKind> {
   var reader = Reader { system: :metric }, kinds = List<LineKind>()
-  for line in lines_of(follows) { _ = reader.skim(line) }
   for line in lines { kinds.push(reader.skim(line)) }
   kinds
 }

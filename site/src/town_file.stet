@@ -4,10 +4,10 @@ import ./cells { read_date }
 import ./reader { LineKind }
 
 // A file's name is the title of its table, so each town can come in a file of its own. The last
-// title wins, so the file's comments go above its name.
+// title wins, so the file's comments go above its name. The divider keeps it from any text before.
 pub fn add_to(text: Str, file_name: Str, contents: Str) -> Text {
   lines = reader.lines_of(contents)
-  kinds = reader.kinds_of(lines, follows: text)
+  kinds = reader.kinds_of(lines)
   names_its_towns = has_only_town_columns(kinds) or has_title_between_rows(lines, kinds)
 
   var comments = "", rest = List<Str>()
@@ -20,7 +20,7 @@ pub fn add_to(text: Str, file_name: Str, contents: Str) -> Text {
     }
   }
 
-  gap = if text.is_blank() { "" } else { "\n" }
+  gap = if text.is_blank() { "" } else { "\n{reader.file_divider}\n" }
   "{text}{gap}{comments}# {file_name.cut_last('.').0}\n{rest.join("\n")}"
 }
 

@@ -22,23 +22,19 @@ fn some_comments(edit rng: random.Rng) -> List<Text> {
   lines
 }
 
-// Each seed makes a file, whose rows are the same but for the wind. A later file may leave out its
-// header, and so use the one before.
+// Each seed makes a file, whose rows are the same but for the wind.
 test "each file is its own town, whatever comments come before or after its rows" (
   seeds: [u32; 3],
 ) {
-  var text = "", separator = ",", expected = List<Town>()
+  var text = "", expected = List<Town>()
   for number, seed in seeds {
     var rng = random.new(seed)
     var lines = some_comments(edit rng)
-    if number == 0 or rng.below(3) > 0 {
-      separator = [",", ";", "\t"][rng.below(3)]
-      if rng.below(2) == 0 { lines.push("Downloaded on|2026-02-01|59.9|10.7") }
-      lines += some_comments(edit rng)
-      lines.push(["", "#", "# "][rng.below(3)] + "rain|warmth|wind|date")
-      lines += some_comments(edit rng)
-    }
-
+    separator = [",", ";", "\t"][rng.below(3)]
+    if rng.below(2) == 0 { lines.push("Downloaded on|2026-02-01|59.9|10.7") }
+    lines += some_comments(edit rng)
+    lines.push(["", "#", "# "][rng.below(3)] + "rain|warmth|wind|date")
+    lines += some_comments(edit rng)
     lines.extend(["#N/A|20|{number}|2026-01-01", "", "1|20|{number}|2026-01-02"])
     lines += some_comments(edit rng)
     contents = lines.join(["\n", "\r\n", "\r"][rng.below(3)]).replace("|", separator)
@@ -153,6 +149,12 @@ test "a file is read as it is alone, whatever was added or typed before it" (see
     days += own_days
     expect outcome_of(text) == (none, days.sorted())
   }
+}
+
+test "a file with no header is refused, and doesn't use the one before" {
+  text = add_to("", "Oslo.csv", "{heading}\n2026-01-01,20,5,0")
+  expect outcome_of(add_to(text, "Bergen.csv", "2026-01-01,20,5,0")).0
+    == "The first row should name the columns: date, warmth, wind and rain."
 }
 
 test "a header is told just what it lacks, with or without #, pasted or in a file" {
