@@ -20,10 +20,33 @@ pub fn Header.read(cells: [Text], system: System) -> Header? {
   }
 }
 
-// If the row would be a header but for one measure's column, this is that measure.
-pub fn lacking_measure(cells: [Text]) -> Measure? {
+// A row that would be a header if it had columns for these measures.
+pub data PartialHeader { width: Size, date: Size, lacking: List<Measure> } where lacking.size > 0
+
+// The fewer measures a row names, the likelier it is to be a title or a row of weather.
+pub fn PartialHeader.read(cells: [Text]) -> PartialHeader? {
+  date = try find_date(cells)
   lacking = Measure.all.filter(measure => not cells.any(cell => measure_named(cell) == measure))
-  if lacking.size == 1 and find_date(cells) is not none { lacking[0] } else { none }
+  is_all_names = filled_width(cells) > 1 and cells.all(cell => cell.to_float() is none)
+  is_likely = match lacking.size {
+    0 => false
+    1 => true
+    2 => is_all_names
+    else => is_all_names and words_of(cells[date]).size == 1
+  }
+
+  if is_likely { PartialHeader { width: filled_width(cells), date, lacking } } else { none }
+}
+
+// A spreadsheet pads its rows with empty cells.
+pub fn filled_width(cells: [Text]) -> Size {
+  cells.find_last_where(cell => not cell.is_empty()).map(at => at + 1) else 0
+}
+
+pub fn PartialHeader.complaint(self) -> Text {
+  names = @lacking.map(measure => "{measure.name}")
+  (others, last) = (names[..names.size - 1].join(", "), names[names.size - 1])
+  "This header has no column for {others}{if others.is_empty() { "" } else { " or " }}{last}."
 }
 
 // The name of a column that's needed, but is in a unit that can't be converted.

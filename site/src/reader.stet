@@ -4,7 +4,7 @@ import csv
 import time { Date }
 import unicode
 import ./cells { read_cell, read_date, spreadsheet_errors }
-import ./header { Column, Header, lacking_measure }
+import ./header { Column, Header, PartialHeader, filled_width }
 import ./sheet { Sheet, town_limit }
 import ./units { System }
 import ./weather { Amount, Measure, Weather }
@@ -26,6 +26,9 @@ type Reader {
   // line that can't be read is only a problem if no header follows it.
   has_table_begun: Bool = false,
   doubt: Problem? = none,
+  // Of the lines in doubt, the one that's most like a header, and its number.
+  likeliest: (PartialHeader, Int)? = none,
+  is_header_unused: Bool = false,
 }
 
 // Nothing above this line has any bearing on how the lines below it are read.
@@ -34,12 +37,13 @@ pub const file_divider = "--- next file ---"
 // A column that doesn't name its unit is taken to be in `system`.
 pub fn read(text: Str, system: System) -> Reading fails Problem {
   var reader = Reader { system }
-  for index, line in lines_of(text) {
+  lines = lines_of(text)
+  for index, line in lines {
     reader.line = index + 1
     if line.trim() == file_divider {
       reader.raise_doubt()
       reader = Reader { system, sheet: take reader.sheet, notes: take reader.notes }
-    } else if reader.is_title(line.trim()) {
+    } else if reader.is_title(line.trim(), lines[index + 1..]) {
       reader.begin_town(line)
     } else {
       reader.read_line(line)
@@ -59,31 +63,56 @@ pub type LineKind = title | header | header_with_town | row | other
 // What `read` would take each line for. Unlike `read`, this goes on past any mistake.
 pub fn kinds_of(lines: [Text]) -> List<LineKind> {
   var reader = Reader { system: :metric }, kinds = List<LineKind>()
-  for line in lines { kinds.push(reader.skim(line)) }
+  for index, line in lines { kinds.push(reader.skim(line, lines[index + 1..])) }
   kinds
 }
 
-fn Reader.skim(edit self, line: Str) -> LineKind {
-  if @is_title(line.trim()) { return :title }
-  if @date_in(split(line, @separator)) is not none { return :row }
+fn Reader.skim(edit self, line: Str, below: [Text]) -> LineKind {
+  if @is_title(line.trim(), below) { return :title }
+  if @date_in(split(line, @separator)) is not none {
+    @is_header_unused = false
+    return :row
+  }
+
   @separator = @header_separator(line) else return :other
-  @header = Header.read(split(line, @separator), @system)
+  (@header, @is_header_unused) = (Header.read(split(line, @separator), @system), true)
   if @header?.town is none { :header } else { :header_with_town }
 }
 
 // A header may begin with # too, and so may a row, though not with a space after it.
-fn Reader.is_title(self, line: Str) -> Bool {
+fn Reader.is_title(self, line: Str, below: [Text]) -> Bool {
   if not line.starts_with("#") { return false }
-  if @header_separator(line) is not none { return false }
+  if @header_separator(line) is not none or @is_partial_header(line, below) { return false }
   if line.starts_with("# ") { return true }
   row = split(line, @separator)
   not spreadsheet_errors.has(row[0].lower_ascii())
     and not row[1..].any(cell => cell.bytes.any(byte => byte.is_digit()))
 }
 
+// A comment may well mention the date. So a line with # that lacks a measure is only a header if
+// the next row fits it, and has no new header of its own.
+fn Reader.is_partial_header(self, line: Str, below: [Text]) -> Bool {
+  if @is_header_unused { return false }
+  separator = csv.guess_separator(line)
+  partial = PartialHeader.read(split(line, separator)) else return false
+  for next in below {
+    row = split(next, separator)
+    width = filled_width(row)
+    if 1 < width <= partial.width and read_date(cell_at(row, partial.date)) is not none {
+      return true
+    }
+
+    is_comment = next.trim().starts_with("#") and @header_separator(next) is none
+    if width > 0 and not is_comment { break }
+  }
+
+  false
+}
+
 fn Reader.problem(self, message: Str) -> Problem { Problem { line: @line, message } }
 
 fn Reader.raise_doubt(self) {
+  if @likeliest is some((partial, line)) { fail Problem { line, message: partial.complaint() } }
   if @doubt is some(problem) { fail problem }
 }
 
@@ -139,8 +168,11 @@ fn Reader.header_separator(self, line: Str) -> csv.Separator? {
 fn Reader.read_header(edit self, line: Str) -> Bool {
   separator = @header_separator(line) else csv.guess_separator(line)
   names = split(line, separator)
-  if lacking_measure(names) is some(measure) {
-    fail @problem("This header has no column for {measure.name}.")
+  if PartialHeader.read(names) is some(partial) {
+    if partial.lacking.size == 1 { fail @problem(partial.complaint()) }
+    if not (@likeliest is some((other, _)) and other.lacking.size < partial.lacking.size) {
+      @likeliest = (partial, @line)
+    }
   }
 
   header = Header.read(names, @system) else return false
@@ -161,12 +193,13 @@ fn Reader.read_header(edit self, line: Str) -> Bool {
     @note("Skipped the text from line {doubt.line} down to the header on line {@line}.")
   }
 
-  (@header, @separator, @has_table_begun) = (header, separator, true)
+  (@header, @separator, @likeliest) = (header, separator, none)
+  (@has_table_begun, @is_header_unused) = (true, true)
   true
 }
 
 fn Reader.add_row(edit self, row: [Text], header: Header, date: Date) {
-  if row.size > header.width and row[header.width..].any(cell => not cell.is_empty()) {
+  if filled_width(row) > header.width {
     fail @problem("This row has {row.size} cells, but the header has {header.width}.")
   }
 
@@ -184,7 +217,7 @@ fn Reader.add_row(edit self, row: [Text], header: Header, date: Date) {
   }
 
   match @sheet.add(town, date, weather) {
-    :added => @has_table_begun = true
+    :added => (@has_table_begun, @is_header_unused) = (true, false)
     :too_many_towns => fail @problem("There’s room for only {town_limit} towns.")
     :contradicted => fail @problem("{town} already has different readings for {date}.")
   }

@@ -437,3 +437,15 @@ test "if the high may have been passed over, she's asked which column is right" 
   expect records_in(text.replace(high, "warmth (°C)")).towns[0].days[0].warmth == 35
   expect records_in(text.replace("Min temp", "warmth (°C)")).towns[0].days[0].warmth == 22
 }
+
+test "a title that mentions a day still shares the header above, however it's padded" {
+  title = each("Day 2,,,", "Day trip, Bergen", "Day Creek, Skagit, WA, USA")
+  records = records_in("# Oslo\ndate,temp,wind,rain\n2026-01-01,1,2,3\n# {title}\n2026-01-01,4,5,6")
+  expect records.towns.map(town => town.name) == ["Oslo", title.replace(",,,", "")]
+}
+
+test "padding doesn't hide that a header with # lacks a measure" {
+  oslo = "# Oslo\ndate,temp,wind,rain\n2026-01-01,1,2,3\n"
+  expect problem_in(oslo + "# date,t2m,rain,wind\n,,,,\n2026-01-01,22,15,0,")
+    == "4: This header has no column for warmth."
+}
