@@ -1,5 +1,6 @@
-import test_tabs { BrowserTab, css, open_blank_tab, role, wait }
-import ./driver { headline }
+import test_tabs { BrowserTab, css, open_blank_tab, role }
+import ./driver { add_plan, headline }
+import ./samples { stay_out }
 
 with test_tabs
 
@@ -76,4 +77,80 @@ test "a sideways drag moves a thumb as it goes, and so does a tap" {
   tab.finger_up()
   tab.reload()
   expect warmth_and_headline(tab) == ("-1 to 26 °C", "333 perfect days out of 365")
+}
+
+// Each is the points that a finger goes through, from where it lands. The third is as slanted as a
+// scroll can be, and the last sets off sideways.
+const swipes: List<List<(F64, F64)>> = [
+  [(0.0, -60.0)],
+  [(0.0, 17.0)],
+  [(48.0, -48.0)],
+  [(12.0, 0.0), (12.0, -60.0)],
+]
+
+// All that she sees and all that's kept.
+fn everything(tab: BrowserTab) -> List<Text> {
+  [tab.screen()] + tab.stored_keys(:local).map(key => tab.stored(:local, key) else "")
+}
+
+// Nothing may change even while the finger is down, since that could end a tour or reach another
+// tab.
+fn expect_no_change(tab: BrowserTab, target: Str, x: F64, y: F64, swipe: [(F64, F64)]) {
+  before = everything(tab)
+  tab.finger_down(target, x, y)
+  expect everything(tab) == before
+  for (inward, down) in swipe {
+    tab.finger_move(target, if x < 195.0 { x + inward } else { x - inward }, y + down)
+  }
+
+  tab.finger_up()
+  expect everything(tab) == before
+}
+
+test "no swipe from any of the controls changes anything, and the keys still work" {
+  set_time_limit(240s)
+  (part, sliders) = each(
+    ("Ideal", ""),
+    ("Warmth", "Least warmth,Most warmth"),
+    ("Wind", "Least wind,Most wind"),
+    ("Rain", "Least rain,Most rain"),
+    ("Limits", "Most moves,Shortest stay"),
+    ("Plans", ""),
+  )
+  tab = open_phone()
+  tab.tap(role(:tab, part))
+  if part == "Plans" { add_plan(tab, stay_out("Maray", 1, 31)) }
+  thumbs = sliders.split(',').list().filter(name => not name.is_empty())
+  values = thumbs.map(thumb => tab.value(thumb))
+  strip = tab.bounding_box(css(".controls"))
+  for box in tab.bounding_boxes(css(".part :is(input, select, button), [role=tab]:first-child")) {
+    (x, y) = (box.x + box.width * 0.6 - strip.x, box.y + box.height / 2.0 - strip.y)
+    for swipe in swipes {
+      expect_no_change(tab, css(".controls"), x, y, swipe)
+      expect thumbs.map(thumb => tab.value(thumb)) == values
+    }
+  }
+
+  for thumb in thumbs {
+    before = tab.screen()
+    tab.press_in(thumb, if thumb.starts_with("Most") { "left" } else { "right" })
+    expect tab.screen() != before
+  }
+}
+
+test "nor does a swipe from the rest of the page, or from a dialog or what's round it" {
+  set_time_limit(240s)
+  tab = open_phone()
+  for target in ["New continent", css("#ribbons"), "Travel the year", css("#map"), "When"] {
+    for swipe in swipes {
+      tab.scroll_by(css(".controls"), 0.0, tab.bounding_box(target).y - 300.0)
+      expect_no_change(tab, target, 20.0, 15.0, swipe)
+    }
+  }
+
+  tab.tap(role(:tab, "Plans"))
+  tab.tap("Add a plan")
+  for swipe in swipes {
+    for y in [-30.0, 30.0] { expect_no_change(tab, role(:dialog), 100.0, y, swipe) }
+  }
 }
