@@ -1,5 +1,6 @@
 import icons { Icon }
 import ./controls { Controls }
+import ./finger
 import ./itinerary { Itinerary }
 import ./lettering { CanvasLettering, Lettering }
 import ./paste_dialog { PasteButton }
@@ -11,7 +12,7 @@ import ./state
 with Lettering = CanvasLettering {}
 
 view Page() {
-  <div class="page dark">
+  <div class="page dark" on.mount={finger.watch()}>
     <Masthead/>
     <main>
       <Stage/>

@@ -3,6 +3,7 @@ import browser
 import widgets/range_slider { Range }
 import widgets/tabs
 import ./dial { Dial, Span }
+import ./finger
 import ./plans_control { PlansControl }
 import ./state
 import ./units { System }
@@ -146,6 +147,16 @@ view RangeControl(measure: Measure) {
     @thumbs = Range { low: @span.low, high: @span.high }
   }
 
+  action slide() {
+    restart if running
+
+    if await finger.is_deliberate() {
+      state.set_span(measure, Span { low: i16(@thumbs.low), high: i16(@thumbs.high) })
+    } else {
+      @thumbs = Range { low: @span.low, high: @span.high }
+    }
+  }
+
   // A thumb holds the number of its notch, and the slider takes no spoken value to give instead.
   task speak_limits {
     restart on @span
@@ -170,7 +181,7 @@ view RangeControl(measure: Measure) {
       min={@dial.min}
       max={@dial.max}
       value={edit @thumbs}
-      on.input={state.set_span(measure, Span { low: i16(@thumbs.low), high: i16(@thumbs.high) })}
+      on.input={slide()}
     />
   </div>
 }
@@ -194,13 +205,12 @@ view MovesControl() {
 
   <div class="control moves">
     <p><label for="moves">"Most moves"</label><output>"{@moves}"</output></p>
-    <input
+    <LimitSlider
       id="moves"
-      type="range"
       min="0"
       max={move_limit}
-      value={@moves}
-      on.input={state.set_most_moves(value)}
+      limit={@moves}
+      on.slide={state.set_most_moves(value)}
     />
     <small>{state.journey.advice_on_moves()}</small>
   </div>
@@ -214,14 +224,30 @@ view StayControl() {
       <label for="stay">"Shortest stay"</label>
       <output>{Int(@days).with_noun("day", "days")}</output>
     </p>
-    <input
+    <LimitSlider
       id="stay"
-      type="range"
       min="1"
       max={stay_limit}
-      value={@days}
-      on.input={state.set_shortest_stay(value)}
+      limit={@days}
+      on.slide={state.set_shortest_stay(value)}
     />
     <small>"The first and last stays count too."</small>
   </div>
+}
+
+view LimitSlider(limit: Int, on.slide: Int, ...input) {
+  // Where a finger has put the thumb, until it's known whether that's a scroll.
+  var held: Int? = none
+  live thumb: Int = @held else limit
+
+  action slide(to: Int) {
+    restart if running
+
+    @held = to
+    is_deliberate = await finger.is_deliberate()
+    @held = none
+    if is_deliberate { await on.slide(to) }
+  }
+
+  <input type="range" ... value={@thumb} on.input={slide(value)}/>
 }

@@ -88,15 +88,15 @@ const swipes: List<List<(F64, F64)>> = [
   [(12.0, 0.0), (12.0, -60.0)],
 ]
 
-// All that she sees and all that's kept.
+// All the words that she sees, and all that's kept.
 fn everything(tab: BrowserTab) -> List<Text> {
-  [tab.screen()] + tab.stored_keys(:local).map(key => tab.stored(:local, key) else "")
+  tab.texts(css("body")) + tab.stored_keys(:local).map(key => tab.stored(:local, key) else "")
 }
 
-// Nothing may change even while the finger is down, since that could end a tour or reach another
-// tab.
+// While the finger is down, only the thumb that the browser draws under it may differ. Any other
+// change could end a tour or reach another tab.
 fn expect_no_change(tab: BrowserTab, target: Str, x: F64, y: F64, swipe: [(F64, F64)]) {
-  before = everything(tab)
+  (before, screen) = (everything(tab), tab.screen())
   tab.finger_down(target, x, y)
   expect everything(tab) == before
   for (inward, down) in swipe {
@@ -104,7 +104,7 @@ fn expect_no_change(tab: BrowserTab, target: Str, x: F64, y: F64, swipe: [(F64, 
   }
 
   tab.finger_up()
-  expect everything(tab) == before
+  expect everything(tab) == before and tab.screen() == screen
 }
 
 test "no swipe from any of the controls changes anything, and the keys still work" {
@@ -121,19 +121,15 @@ test "no swipe from any of the controls changes anything, and the keys still wor
   tab.tap(role(:tab, part))
   if part == "Plans" { add_plan(tab, stay_out("Maray", 1, 31)) }
   thumbs = sliders.split(',').list().filter(name => not name.is_empty())
-  values = thumbs.map(thumb => tab.value(thumb))
   strip = tab.bounding_box(css(".controls"))
   for box in tab.bounding_boxes(css(".part :is(input, select, button), [role=tab]:first-child")) {
     (x, y) = (box.x + box.width * 0.6 - strip.x, box.y + box.height / 2.0 - strip.y)
-    for swipe in swipes {
-      expect_no_change(tab, css(".controls"), x, y, swipe)
-      expect thumbs.map(thumb => tab.value(thumb)) == values
-    }
+    for swipe in swipes { expect_no_change(tab, css(".controls"), x, y, swipe) }
   }
 
   for thumb in thumbs {
     before = tab.screen()
-    tab.press_in(thumb, if thumb.starts_with("Most") { "left" } else { "right" })
+    tab.press_in(thumb, "right")
     expect tab.screen() != before
   }
 }
@@ -153,4 +149,14 @@ test "nor does a swipe from the rest of the page, or from a dialog or what's rou
   for swipe in swipes {
     for y in [-30.0, 30.0] { expect_no_change(tab, role(:dialog), 100.0, y, swipe) }
   }
+}
+
+test "a touch that's interrupted before it moves changes nothing, and the mouse still works" {
+  tab = open_phone()
+  tab.finger_down(page, 80.0, 758.0)
+  tab.cancel_touch()
+  expect warmth_and_headline(tab) == ("18 to 26 °C", "269 perfect days out of 365")
+  expect tab.value("Least warmth") == "18"
+  tab.point_at(page, 200.0, 450.0)
+  expect card(tab).starts_with("Port Corenne Jul 7")
 }

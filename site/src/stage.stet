@@ -2,8 +2,9 @@
 import browser
 import icons { Icon }
 import ./cursor
+import ./finger
 import ./flowers { Flowers }
-import ./layout { Layout }
+import ./layout { Layout, Spot }
 import ./pen { fresh_pen }
 import ./playback
 import ./postcard { Postcard }
@@ -63,11 +64,23 @@ view Ribbons() {
     aria-label="A ribbon for each town, with its perfect days in bloom. {state.journey.town_scores()}"
     style.height="{@layout.height()}px"
     tabindex="0"
-    on.pointerdown={cursor.choose(@layout.nearest_spot(event.x, event.y))}
-    on.pointermove={cursor.hover(@layout.nearest_spot(event.x, event.y))}
+    on.pointerdown={choose(@layout.nearest_spot(event.x, event.y))}
+    on.pointermove={hover(@layout.nearest_spot(event.x, event.y))}
     on.keydown={follow_key(event, @layout)}
     on.mount={ResizeObserver(_ => @width = F64(element.client_width)).observe(element)}
   ></canvas>
+}
+
+action choose(spot: Spot) {
+  restart if running
+
+  if await finger.is_deliberate() { cursor.choose(spot) }
+}
+
+action hover(spot: Spot) {
+  restart if running
+
+  if await finger.is_deliberate() { cursor.hover(spot) }
 }
 
 fn follow_key(event: KeyEvent, layout: Layout) {
