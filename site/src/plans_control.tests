@@ -1,9 +1,9 @@
-import test_tabs { BrowserTab, css, open_tab }
+import test_tabs { BrowserTab, css, open_blank_tab, open_tab, role, wait }
 import ./driver {
   add_plan, advice, change_text, headline, in_turn, itinerary_rows, listed_plans, open_in_turn,
   off_days, open_table, paste, remove_first_plan, summary, table_of, towns_visited,
 }
-import ./samples { be_in, stay_out }
+import ./samples { be_in, date, stay_out }
 
 with test_tabs
 
@@ -222,4 +222,63 @@ test "two tabs keep each other's plans, and each removes just the one that she p
   expect listed_plans(other)
     == ["Stay out of Birch Jan 4 – Jan 5, 2026", "Stay out of Cedar Jan 1, 2026"]
   expect one.value("Home") == "Ash"
+}
+
+type Device = desktop | narrow_window | phone
+
+fn open_on(device: Device) -> BrowserTab {
+  tab = open_blank_tab()
+  if device == :phone { tab.add_touch_screen() }
+  tab.set_reduced_motion(true)
+  if device != :desktop { tab.resize(390, 780) }
+  tab.visit("/")
+  show_plans(tab, device)
+  tab
+}
+
+fn show_plans(tab: BrowserTab, device: Device) {
+  if device != :desktop { tab.click(role(:tab, "Plans")) }
+}
+
+// Both presses land on the same point of the window, whatever has come to be there.
+fn press_cross_twice(tab: BrowserTab, device: Device, row: Int) {
+  cross = css(".plans li:nth-child({row + 1}) button")
+  if device != :phone { return tab.double_click(cross) }
+  tab.focus(cross)
+  box = tab.bounding_box(cross)
+  for _ in 0..2 {
+    top = tab.bounding_box(css("html")).y
+    tab.finger_down(css("html"), box.x + box.width / 2.0, box.y + box.height / 2.0 - top)
+    tab.finger_up()
+    wait(100ms)
+  }
+}
+
+fn in_beleth(first: Str, last: Str) -> Plan {
+  Plan { kind: :be_in, town: "Beleth", first_day: date(first), last_day: date(last) }
+}
+
+const three_months = [
+  in_beleth("2026-01-01", "2026-01-03"),
+  in_beleth("2026-02-10", "2026-02-12"),
+  in_beleth("2026-03-22", "2026-03-24"),
+]
+
+test "a double click or tap on a plan's cross removes just that plan" {
+  set_time_limit(120s)
+  device = each(Device.desktop, Device.phone)
+  tab = open_on(device)
+  for plan in three_months { add_plan(tab, plan) }
+  left = listed_plans(tab)[1..].list()
+  press_cross_twice(tab, device, 0)
+  expect listed_plans(tab) == left
+  if each(false, true) {
+    tab.reload()
+    show_plans(tab, device)
+    expect listed_plans(tab) == left
+  }
+
+  wait(1s)
+  remove_first_plan(tab)
+  expect listed_plans(tab) == ["Be in Beleth Mar 22 – Mar 24, 2026"]
 }
