@@ -1,8 +1,10 @@
+import json
 import test_tabs { BrowserTab, css, open_blank_tab, open_tab, role, wait }
 import ./driver {
   add_plan, advice, change_text, headline, in_turn, itinerary_rows, listed_plans, open_in_turn,
   off_days, open_table, paste, remove_first_plan, summary, table_of, towns_visited,
 }
+import ./plans { Plans }
 import ./samples { be_in, date, stay_out }
 
 with test_tabs
@@ -281,4 +283,40 @@ test "a double click or tap on a plan's cross removes just that plan" {
   wait(1s)
   remove_first_plan(tab)
   expect listed_plans(tab) == ["Be in Beleth Mar 22 – Mar 24, 2026"]
+}
+
+test "a double press on any row removes that plan and does nothing else, even among twins" {
+  set_time_limit(300s)
+  device: Device = each(Device.desktop, Device.narrow_window, Device.phone)
+  tab = open_on(device)
+  for months in [
+    [0].list(),
+    [0, 0].list(),
+    [0, 1].list(),
+    [0, 1, 0].list(),
+    [0, 1, 1, 2, 2].list(),
+  ] {
+    plans = Plans { dated: months.map(month => three_months[month]) }
+    for row in 0..months.size {
+      tab.store(:local, "continent_plans", json.encode(plans))
+      wait(1s)
+      var left = listed_plans(tab)
+      _ = left.remove(row)
+      press_cross_twice(tab, device, row)
+      expect listed_plans(tab).sorted() == left.sorted()
+      expect tab.count(role(:dialog)) == 0 and tab.value("Home") == ""
+      expect tab.stored(:local, "wishes") is none
+    }
+  }
+}
+
+test "removing a plan far down a phone's list leaves the list where it was" {
+  tab = open_on(:phone)
+  plans = Plans { dated: List.filled_by(12, day => stay_out("Maray", day + 1, day + 1)) }
+  tab.store(:local, "continent_plans", json.encode(plans))
+  row = css(".plans li:nth-child(6) button")
+  tab.focus(row)
+  before = tab.bounding_box(row)
+  tab.tap(row)
+  expect listed_plans(tab).size == 11 and tab.bounding_box(row) == before
 }
