@@ -11,7 +11,9 @@ pub view PlansControl() {
     <AddPlanButton/>
     if not state.plans.dated.is_empty() {
       <ul aria-label="Dated plans">
-        for i, plan in state.plans.dated key i { <PlanRow plan={plan}/> }
+        // Stet drops the rest of a double click if another control has come under it. So no button
+        // outlasts a removal, even that of a plan's twin.
+        for i, plan in state.plans.dated key (i, state.plans.dated.size) { <PlanRow plan={plan}/> }
       </ul>
     }
   </div>
