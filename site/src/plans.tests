@@ -1,4 +1,5 @@
 import ./samples { be_in, date, sketched_records, stay_out }
+import ./weather
 
 const records: Records = sketched_records(["..........", ".........."])
 
@@ -51,4 +52,15 @@ test "removing a plan leaves its twin, and removing one that's gone does nothing
   plans.remove(twin)
   plans.remove(be_in("Town 1", 1, 2))
   expect plans.dated == [other, twin]
+}
+
+test "home follows a change of capitals, but not between Turkish's pairs, as the README says" {
+  (home, town, is_found) = each(
+    ("Köln", "KÖLN", true),
+    ("İzmir", "İZMIR", true),
+    ("İzmir", "İZMİR", false),
+    ("Iğdır", "IĞDIR", false),
+  )
+  renamed = Records { ..records, towns: [weather.Town { ..records.towns[0], name: town }] }
+  expect (Plans { home }.home_town(renamed) is not none) == is_found
 }
