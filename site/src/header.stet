@@ -180,7 +180,7 @@ const decoy_stems = "dir winddir bearing chill windchill prob precipprob chance 
 table decoy_words(measure: Measure) -> Str {
   :warmth => "dew dewpoint wet wetbulb soil sea water record"
   :wind   => "deg degrees run"
-  :rain   => "days"
+  :rain   => "days type preciptype"
 }
 
 fn has_word(name: Str, wanted: Str) -> Bool {
@@ -248,7 +248,7 @@ fn preference(name: Str, measure: Measure) -> (Bool, Bool, Int, Int, Int) {
 fn is_rival(other: Str, name: Str, measure: Measure) -> Bool {
   is_about_measure = words_of(other).any(word => mentions(word, measure))
     or (measure == :warmth and is_just(other, high_marks))
-  is_about_else = has_word(other, "dew dewpoint chance prob probability precipprob")
+  is_about_else = has_word(other, "dew dewpoint chance prob probability precipprob type preciptype")
     or (measure == :rain and other.contains("(%)"))
   if other == name or not is_about_measure or is_about_else { return false }
   if is_rate(name, measure) and not is_rate(other, measure) { return true }

@@ -429,6 +429,11 @@ test "a low or a rate is read if nothing else could be the high or the amount" {
   expect problem_in("date,{names}") == "none"
 }
 
+test "the kind of rain isn't taken for an amount that beats its rate" {
+  text = "# Oslo\ndate,temp,wind,precipIntensity,precipType\n2026-01-01,22,5,0.5,rain"
+  expect records_in(text).towns[0].days[0].rain == 0.5
+}
+
 test "if the high may have been passed over, she's asked which column is right" {
   high = each("Max temp (sea level)", "Hi (°C)", "Max temp (K)")
   text = "# Oslo\ndate,Min temp,{high},wind,rain\n2026-01-01,22,35,6,0"
