@@ -10,6 +10,7 @@ pub data Header { width: Size, date: Size, town: Size?, warmth: Column, wind: Co
 // Returns none unless the row names a date and all three measures. A column that doesn't name its
 // unit is taken to be in `system`.
 pub fn Header.read(cells: [Text], system: System) -> Header? {
+  if cells.size < 4 { return none }
   Header {
     width: cells.size,
     date: try find_date(cells),
@@ -38,15 +39,15 @@ pub fn PartialHeader.read(cells: [Text]) -> PartialHeader? {
   if is_likely { PartialHeader { width: filled_width(cells), date, lacking } } else { none }
 }
 
-// A spreadsheet pads its rows with empty cells.
-pub fn filled_width(cells: [Text]) -> Size {
-  cells.find_last_where(cell => not cell.is_empty()).map(at => at + 1) else 0
-}
-
 pub fn PartialHeader.complaint(self) -> Text {
   names = @lacking.map(measure => "{measure.name}")
   (others, last) = (names[..names.size - 1].join(", "), names[names.size - 1])
   "This header has no column for {others}{if others.is_empty() { "" } else { " or " }}{last}."
+}
+
+// A spreadsheet pads its rows with empty cells.
+pub fn filled_width(cells: [Text]) -> Size {
+  cells.find_last_where(cell => not cell.is_empty()).map(at => at + 1) else 0
 }
 
 // The name of a column that's needed, but is in a unit that can't be converted.
@@ -155,7 +156,8 @@ fn find_named(cells: [Text], words: [Text]) -> Size? {
 }
 
 fn is_named(name: Str, word: Str) -> Bool {
-  has_word(name, word) and not has_word(name, foils(word)) and measure_named(name) is none
+  words = words_of(name)
+  has_word(words, word) and not has_word(words, foils(word)) and measure_named(name) is none
 }
 
 // Beside one of these, a word such as "name" or "station" means neither the town nor the date.
@@ -183,14 +185,14 @@ table decoy_words(measure: Measure) -> Str {
   :rain   => "days type preciptype"
 }
 
-fn has_word(name: Str, wanted: Str) -> Bool {
-  words_of(name).any(word => wanted.words().any(other => other == word))
+fn has_word(words: [Text], wanted: Str) -> Bool {
+  words.any(word => wanted.words().any(other => other == word))
 }
 
-fn has_stem(name: Str, wanted: Str) -> Bool { count_stems(name, wanted) > 0 }
+fn has_stem(words: [Text], wanted: Str) -> Bool { count_stems(words, wanted) > 0 }
 
-fn count_stems(name: Str, wanted: Str) -> Int {
-  words_of(name).count(word => wanted.words().any(stem => word.starts_with(stem)))
+fn count_stems(words: [Text], wanted: Str) -> Int {
+  words.count(word => wanted.words().any(stem => word.starts_with(stem)))
 }
 
 const low_marks = "min minimum lo low lowest"
@@ -198,8 +200,8 @@ const high_marks = "max maximum hi high highest"
 const rate_marks = "rate intensity hourly"
 
 // A mark is a word of its own, or is run together with the measure's, as in "tempmin".
-fn count_marks(name: Str, measure: Measure, marks: Str) -> Int {
-  words_of(name).count(
+fn count_marks(words: [Text], measure: Measure, marks: Str) -> Int {
+  words.count(
     word => marks.words().any(
       mark => word == mark
         or (mentions(word, measure)
@@ -213,15 +215,15 @@ fn mentions(word: Str, measure: Measure) -> Bool {
 }
 
 // This is below 0 for a low. Marks are counted, since a name such as "High Point" adds its own.
-fn height(name: Str, measure: Measure) -> Int {
-  count_marks(name, measure, high_marks) - count_marks(name, measure, low_marks)
+fn height(words: [Text], measure: Measure) -> Int {
+  count_marks(words, measure, high_marks) - count_marks(words, measure, low_marks)
 }
 
 fn is_rate(name: Str, measure: Measure) -> Bool {
+  if measure != :rain { return false }
   phrase = "{unit_words(name).join(" ")} "
-  measure == :rain
-    and (count_marks(name, measure, rate_marks) > 0
-      or [" per h ", " per hr ", " per hour "].any(ending => phrase.contains(ending)))
+  count_marks(words_of(name), measure, rate_marks) > 0
+    or [" per h ", " per hr ", " per hour "].any(ending => phrase.contains(ending))
 }
 
 // These mark a column that will do if there's no plainer one. Rain is wanted as the day's total,
@@ -234,44 +236,59 @@ table makeshift_stems(measure: Measure) -> Str {
 // The least is preferred. The day's high is what she'd feel, so it comes before an average, and a
 // low or a rate comes last. A word that only begins as a mark does, such as "maxima", breaks a tie.
 fn preference(name: Str, measure: Measure) -> (Bool, Bool, Int, Int, Int) {
+  words = words_of(name)
   (
     is_rate(name, measure),
-    height(name, measure) < 0,
-    count_stems(name, makeshift_stems(measure)),
-    -height(name, measure),
-    count_stems(name, "min low") - count_stems(name, "max high"),
+    height(words, measure) < 0,
+    count_stems(words, makeshift_stems(measure)),
+    -height(words, measure),
+    count_stems(words, "min low") - count_stems(words, "max high"),
   )
 }
 
-// Whether `other` may be the high of which `name` is the low, or the amount of which it's the rate.
-// That goes for a column that was passed over too, since a harmless word can look like a decoy.
-fn is_rival(other: Str, name: Str, measure: Measure) -> Bool {
-  is_about_measure = words_of(other).any(word => mentions(word, measure))
-    or (measure == :warmth and is_just(other, high_marks))
-  is_about_else = has_word(other, "dew dewpoint chance prob probability precipprob type preciptype")
-    or (measure == :rain and other.contains("(%)"))
-  if other == name or not is_about_measure or is_about_else { return false }
-  if is_rate(name, measure) and not is_rate(other, measure) { return true }
-  count_marks(name, measure, low_marks) > 0
-    and count_marks(other, measure, high_marks) > 0
-    and height(name, measure) <= min(0, height(other, measure))
+// The column that may be the high of which `name` is the low, or the amount of which it's the rate.
+// One that was passed over counts too, since a harmless word can look like a decoy.
+fn find_rival(cells: [Text], name: Str, measure: Measure) -> Text? {
+  words = words_of(name)
+  (may_be_low, is_a_rate) = (count_marks(words, measure, low_marks) > 0, is_rate(name, measure))
+  if not may_be_low and not is_a_rate { return none }
+  for other in cells {
+    if other == name or not may_be_about(other, measure) { continue }
+    if is_a_rate and not is_rate(other, measure) { return other }
+    other_words = words_of(other)
+    is_no_lower = height(words, measure) <= min(0, height(other_words, measure))
+    if may_be_low and is_no_lower and count_marks(other_words, measure, high_marks) > 0 {
+      return other
+    }
+  }
+
+  none
+}
+
+const sure_decoys = "dew dewpoint chance prob probability precipprob type preciptype"
+
+fn may_be_about(name: Str, measure: Measure) -> Bool {
+  words = words_of(name)
+  if has_word(words, sure_decoys) or (measure == :rain and name.contains("(%)")) { return false }
+  words.any(word => mentions(word, measure)) or (measure == :warmth and is_just(words, high_marks))
 }
 
 fn measure_named(name: Str) -> Measure? {
-  if has_stem(name, decoy_stems) or name.has('%') { return none }
-  if is_just(name, "high") { return :warmth }
+  words = words_of(name)
+  if has_stem(words, decoy_stems) or name.has('%') { return none }
+  if is_just(words, "high") { return :warmth }
   measure = try [Measure.rain, Measure.wind, Measure.warmth].first_where(
-    measure => has_stem(name, stems(measure))
+    measure => has_stem(words, stems(measure))
   )
   is_angle = measure == :wind and name.contains("°")
-  if is_angle or has_word(name, decoy_words(measure)) { none } else { measure }
+  if is_angle or has_word(words, decoy_words(measure)) { none } else { measure }
 }
 
 // "Daily high (°F)" is the warmth, but "humidity high" isn't.
-fn is_just(name: Str, marks: Str) -> Bool {
-  has_stem(name, marks)
-    and words_of(name).all(
-      word => has_stem(word, "{marks} daily day deg")
+fn is_just(words: [Text], marks: Str) -> Bool {
+  has_stem(words, marks)
+    and words.all(
+      word => has_stem([word], "{marks} daily day deg")
         or word is "in" | "t"
         or unit_named(:warmth, word) is not none
     )
@@ -284,7 +301,7 @@ fn find_column(cells: [Text], measure: Measure, system: System) -> Column? {
     at: try cells.find(name),
     name,
     unit: unit_in(name, measure) else unit_for(system, measure),
-    rival: cells.first_where(other => is_rival(other, name, measure)),
+    rival: find_rival(cells, name, measure),
   }
 }
 
@@ -338,7 +355,8 @@ table speed_named(distance: Str, time: Str) -> Unit? {
 
 // The numbers in such a column would be far out if they were read in any unit that's known.
 fn has_strange_unit(name: Str, measure: Measure) -> Bool {
+  words = words_of(name)
   ["0.1", "0,1", "1/10"].any(tenth => name.contains(tenth))
-    or has_word(name, "tenths")
-    or (unit_in(name, measure) is none and has_word(name, "k kelvin beaufort bft force"))
+    or has_word(words, "tenths")
+    or (unit_in(name, measure) is none and has_word(words, "k kelvin beaufort bft force"))
 }
