@@ -1,5 +1,9 @@
 # Reviews
 
+Of the bugs below, 1, 2, 3, 5, 7 and 8 have since been mended, and so have the swipe that moved a
+thumb and the file that borrowed a header. The file of bug 4 is now refused wherever it comes, as it
+is alone. Of bug 6, only `WindForce` is mended, and README.md says that units can be misread.
+
 ## January 8, 2027, at commit 0954543
 
 The built page was tried in Chromium, by mouse, keys and touch, in desktop and phone sizes.
