@@ -1,7 +1,7 @@
 import test_tabs { BrowserTab, css, open_tab, role }
 import ./driver {
-  add_plan, forgive, headline, itinerary_rows, listed_plans, open_in_turn, open_table,
-  open_three_towns, off_days, paste, remove_first_plan, table_of,
+  add_plan, change_text, forgive, headline, itinerary_rows, listed_plans, off_days, open_in_turn,
+  open_table, open_three_towns, remove_first_plan, table_of,
 }
 import ./samples { stay_out }
 
@@ -88,11 +88,10 @@ test "a thumb that's dragged into the other stops there" {
 test "one more notch on the shortest stay rules out a move, all along its slider" {
   tab = open_three_towns()
   for days in [1, 30, 75, 119] {
-    paste(tab, table_of([
+    change_text(tab, table_of([
       ("Ash", "#".repeat(days)),
       ("Birch", ".".repeat(days) + "#".repeat(days)),
     ]))
-    tab.click("Chase this weather")
     tab.type("Shortest stay", "{days}")
     expect headline(tab) == "{2 * days} perfect days out of {2 * days}"
     tab.type("Shortest stay", "{days + 1}")

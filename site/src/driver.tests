@@ -56,6 +56,20 @@ pub fn change_text(tab: BrowserTab, text: Str) {
   tab.click("Chase this weather")
 }
 
+// Each file is a name and its lines. The dialog is left open.
+pub fn add_files(tab: BrowserTab, files: [(Str, List<Text>)]) {
+  tab.click("Paste your weather")
+  for (name, lines) in files {
+    tab.add_file(name, "text/csv", lines.join("\n").bytes)
+    tab.drop_files("Daily weather", [name])
+  }
+}
+
+// What the paste dialog makes of its text.
+pub fn verdict(tab: BrowserTab) -> Text { tab.texts(css(".verdict p")).join("") }
+
+pub fn listed_towns(tab: BrowserTab) -> List<Text> { tab.texts(css(".towns li")) }
+
 pub fn add_plan(tab: BrowserTab, plan: Plan) {
   tab.click("Add a plan")
   tab.type("Plan to", plan.kind.label)
@@ -77,13 +91,28 @@ pub fn open_in_turn() -> BrowserTab { open_table(table_of(in_turn)) }
 
 // Opens the page on this weather, with two moves and stays of two days.
 pub fn open_table(text: Str, is_animated: Bool = false) -> BrowserTab {
-  tab = open_blank_tab()
-  tab.set_reduced_motion(not is_animated)
-  tab.visit("/")
+  tab = open_page(is_animated: is_animated)
   tab.type("Most moves", "2")
   tab.type("Shortest stay", "2")
-  paste(tab, text)
-  tab.click("Chase this weather")
+  change_text(tab, text)
+  tab
+}
+
+// Opens the page on the continent, with a shortest stay of 1.
+pub fn open_for_a_day() -> BrowserTab {
+  tab = open_page()
+  tab.type("Shortest stay", "1")
+  tab
+}
+
+pub type Device = desktop | narrow_window | phone
+
+pub fn open_page(device: Device = :desktop, is_animated: Bool = false) -> BrowserTab {
+  tab = open_blank_tab()
+  if device == :phone { tab.add_touch_screen() }
+  if device != :desktop { tab.resize(390, 780) }
+  tab.set_reduced_motion(not is_animated)
+  tab.visit("/")
   tab
 }
 
@@ -105,6 +134,16 @@ pub fn advice(tab: BrowserTab) -> Text { tab.texts(css(".moves small")).join("")
 pub fn towns_visited(tab: BrowserTab) -> Text { tab.texts(css("tbody .town")).join(", ") }
 
 pub fn itinerary_rows(tab: BrowserTab) -> List<Text> { tab.texts(css("tbody tr:has(.town)")) }
+
+// Each town's count of perfect days, as a screen reader is told it.
+pub fn town_scores(tab: BrowserTab) -> Text {
+  tab.name_of(css("#ribbons")).cut_text("bloom. ").1 else ""
+}
+
+// The lines of the day's card.
+pub fn card(tab: BrowserTab) -> List<Text> { tab.texts(css(".postcard p")) }
+
+pub fn card_readings(tab: BrowserTab) -> Text { tab.texts(css(".postcard b")).join(", ") }
 
 // Where things are on the main canvas when it shows the three towns. These are worked out apart
 // from layout.stet, so that they check it.

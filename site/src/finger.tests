@@ -1,20 +1,11 @@
-import test_tabs { BrowserTab, css, open_blank_tab, role }
-import ./driver { add_plan, headline }
+import test_tabs { BrowserTab, css, role }
+import ./driver { add_plan, card, headline, open_page }
 import ./samples { stay_out }
 
 with test_tabs
 
 // Points are measured in the window, while the page is at its top.
 const page = css("html")
-
-fn open_phone() -> BrowserTab {
-  tab = open_blank_tab()
-  tab.add_touch_screen()
-  tab.set_reduced_motion(true)
-  tab.resize(390, 780)
-  tab.visit("/")
-  tab
-}
 
 fn swipe_up(tab: BrowserTab, target: Str, x: F64, y: F64) {
   top = tab.bounding_box(page).y
@@ -28,11 +19,9 @@ fn warmth_and_headline(tab: BrowserTab) -> (Text, Text) {
   (tab.texts(css(".warmth output"))[0], headline(tab))
 }
 
-fn card(tab: BrowserTab) -> Text { tab.texts(css(".postcard p"))[0] }
-
 test "a swipe up from a slider only scrolls" {
   set_time_limit(120s)
-  tab = open_phone()
+  tab = open_page(:phone)
   swipe_up(tab, page, 80.0, 758.0)
   expect warmth_and_headline(tab) == ("18 to 26 °C", "269 perfect days out of 365")
   tab.reload()
@@ -44,7 +33,7 @@ test "a swipe up from a slider only scrolls" {
 
 test "a swipe up from the ribbons neither picks a day nor stops the tour" {
   set_time_limit(120s)
-  tab = open_phone()
+  tab = open_page(:phone)
   is_touring = each(false, true)
   if is_touring { tab.tap("Travel the year") }
   swipe_up(tab, page, 200.0, 450.0)
@@ -53,19 +42,19 @@ test "a swipe up from the ribbons neither picks a day nor stops the tour" {
 
 test "a tap picks a day, and a sideways drag follows the finger" {
   set_time_limit(120s)
-  tab = open_phone()
+  tab = open_page(:phone)
   tab.finger_down(page, 200.0, 450.0)
   tab.finger_up()
-  expect card(tab).starts_with("Port Corenne Jul 7")
+  expect card(tab)[0].starts_with("Port Corenne Jul 7")
   tab.tap("Travel the year")
   tab.finger_down(page, 100.0, 450.0)
   tab.finger_move(page, 200.0, 450.0)
-  expect card(tab).starts_with("Port Corenne Jul 7") and not tab.is_visible("Stop")
+  expect card(tab)[0].starts_with("Port Corenne Jul 7") and not tab.is_visible("Stop")
 }
 
 test "a sideways drag moves a thumb as it goes, and so does a tap" {
   set_time_limit(120s)
-  tab = open_phone()
+  tab = open_page(:phone)
   if each(true, false) {
     tab.finger_down(page, 208.0, 758.0)
     tab.finger_move(page, 80.0, 758.0)
@@ -117,7 +106,7 @@ test "no swipe from any of the controls changes anything, and the keys still wor
     ("Limits", "Most moves,Shortest stay"),
     ("Plans", ""),
   )
-  tab = open_phone()
+  tab = open_page(:phone)
   tab.tap(role(:tab, part))
   if part == "Plans" { add_plan(tab, stay_out("Maray", 1, 31)) }
   thumbs = sliders.split(',').list().filter(name => not name.is_empty())
@@ -136,7 +125,7 @@ test "no swipe from any of the controls changes anything, and the keys still wor
 
 test "nor does a swipe from the rest of the page, or from a dialog or what's round it" {
   set_time_limit(240s)
-  tab = open_phone()
+  tab = open_page(:phone)
   for target in ["New continent", css("#ribbons"), "Travel the year", css("#map"), "When"] {
     for swipe in swipes {
       tab.scroll_by(css(".controls"), 0.0, tab.bounding_box(target).y - 300.0)
@@ -152,11 +141,11 @@ test "nor does a swipe from the rest of the page, or from a dialog or what's rou
 }
 
 test "a touch that's interrupted before it moves changes nothing, and the mouse still works" {
-  tab = open_phone()
+  tab = open_page(:phone)
   tab.finger_down(page, 80.0, 758.0)
   tab.cancel_touch()
   expect warmth_and_headline(tab) == ("18 to 26 °C", "269 perfect days out of 365")
   expect tab.value("Least warmth") == "18"
   tab.point_at(page, 200.0, 450.0)
-  expect card(tab).starts_with("Port Corenne Jul 7")
+  expect card(tab)[0].starts_with("Port Corenne Jul 7")
 }

@@ -1,19 +1,15 @@
 // Page tests of the switch that forgives an off day.
-import test_tabs { BrowserTab, css, open_blank_tab, open_tab, role }
+import test_tabs { css, open_tab, role }
 import ./driver {
-  add_plan, advice, day_x, forgive, headline, itinerary_rows, joined_y, listed_plans, off_days,
-  open_table, summary, table_of, town_y,
+  add_plan, advice, card, day_x, forgive, headline, itinerary_rows, joined_y, listed_plans,
+  off_days, open_table, summary, table_of, town_scores,
 }
 import ./samples { stay_out }
 
 with test_tabs
 
-fn open_ash(marks: Str) -> BrowserTab { open_table(table_of([("Ash", "{marks}")])) }
-
-fn card(tab: BrowserTab) -> List<Text> { tab.texts(css(".postcard p")) }
-
 test "an off day counts while the switch is on, and its card says what was wrong" {
-  tab = open_ash("#w#r#h#")
+  tab = open_table(table_of([("Ash", "#w#r#h#")]))
   expect headline(tab) == "4 perfect days out of 7" and not tab.is_checked(forgive)
   tab.click(forgive)
   expect headline(tab) == "7 perfect days out of 7"
@@ -33,7 +29,7 @@ test "an off day counts while the switch is on, and its card says what was wrong
 }
 
 test "the records' ends, two off days running and a day with two flaws aren't forgiven" {
-  tab = open_ash("w#ww#b#r")
+  tab = open_table(table_of([("Ash", "w#ww#b#r")]))
   expect headline(tab) == "3 perfect days out of 8"
   tab.click(forgive)
   expect headline(tab) == "3 perfect days out of 8"
@@ -44,7 +40,7 @@ test "the records' ends, two off days running and a day with two flaws aren't fo
 }
 
 test "a day with a missing reading isn't forgiven, and doesn't forgive its neighbor" {
-  tab = open_ash("#?#w?#")
+  tab = open_table(table_of([("Ash", "#?#w?#")]))
   tab.click(forgive)
   expect headline(tab) == "3 perfect days out of 6"
   for key in ["down", "right"] { tab.press_in(css("#ribbons"), key) }
@@ -59,7 +55,7 @@ test "the route, the counts, the itinerary and the download all take in forgiven
   tab.click(forgive)
   expect headline(tab) == "10 perfect days out of 10"
   expect itinerary_rows(tab) == ["Ash Jan 1 – Jan 5 5 of 5", "Birch Jan 6 – Jan 10 5 of 5"]
-  expect tab.name_of(css("#ribbons")).ends_with("Ash has 5. Birch has 8.")
+  expect town_scores(tab) == "Ash has 5. Birch has 8."
   tab.click("Download")
   expect tab.downloads()[0].text().lines()[1..]
     == ["Ash,2026-01-01,2026-01-05,5,5", "Birch,2026-01-06,2026-01-10,5,5"]
@@ -87,7 +83,7 @@ test "another town's perfect day forgives nothing, though her route goes there" 
 
 test "the switch stays on through a reload, other units, a mood and a new continent" {
   set_time_limit(120s)
-  tab = open_ash("#w#r#h#")
+  tab = open_table(table_of([("Ash", "#w#r#h#")]))
   tab.click(forgive)
   tab.reload()
   for button in ["°F", "Beach", "New continent", "Your towns", "°C", "Picnic"] {
@@ -111,7 +107,7 @@ const old_plans = """
   """
 
 test "what was saved before there was a switch still opens, with it off" {
-  tab = open_ash("#w#r#h#")
+  tab = open_table(table_of([("Ash", "#w#r#h#")]))
   tab.store(:local, "wishes", old_wishes)
   tab.store(:local, "pasted_plans", old_plans)
   tab.reload()

@@ -1,6 +1,6 @@
 import csv
 import test_tabs { css }
-import ./driver { itinerary_rows, open_table, open_three_towns, paste, table_of }
+import ./driver { change_text, itinerary_rows, open_table, open_three_towns, table_of }
 import ./samples { date }
 
 with test_tabs
@@ -29,11 +29,10 @@ test "the download has the same stays" {
 
 test "the longest route is listed whole, and fits a phone" {
   tab = open_three_towns()
-  paste(tab, table_of([
+  change_text(tab, table_of([
     ("Odd Harbor upon the Sea", "#.".repeat(15) + "#"),
     ("Even", ".#".repeat(15)),
   ]))
-  tab.click("Chase this weather")
   tab.type("Shortest stay", "1")
   tab.type("Most moves", "30")
   expect tab.count(css("tbody .town")) == 31

@@ -1,6 +1,10 @@
 import json
-import test_tabs { BrowserTab, css, open_tab, role }
-import ./driver { headline, open_three_towns, paste, table_of, three_towns, welcome_any_weather }
+import test_tabs { css, open_tab, role }
+import ./driver {
+  add_files, card_readings, change_text, headline, listed_towns, open_for_a_day, open_three_towns,
+  paste, table_of, three_towns, town_scores, towns_visited, verdict, welcome_any_weather,
+}
+import ./samples { plain_header }
 
 with test_tabs
 
@@ -13,9 +17,8 @@ test "pasted towns get their best route, and are kept after a reload" {
   )
   tab.click("Paste your weather")
   expect tab.value("Daily weather") == table_of(three_towns)
-  expect tab.texts(css(".verdict p")) == [
-    "3 towns, from 2026-01-01 to 2026-01-10. In all, 7 days lack a reading and can’t be perfect.",
-  ]
+  expect verdict(tab)
+    == "3 towns, from 2026-01-01 to 2026-01-10. In all, 7 days lack a reading and can’t be perfect."
 }
 
 test "she can visit a continent and come back to her towns, or forget them" {
@@ -34,7 +37,7 @@ test "a mistake can't be used, and closing the dialog keeps both the draft and t
   tab = open_three_towns()
   text = "town,date,warmth,wind,rain\nOslo,2026-01-01,mild,2,3"
   paste(tab, text)
-  expect tab.is_visible("Line 2: “mild” should be a number for warmth, or left blank.")
+  expect verdict(tab) == "Line 2: “mild” should be a number for warmth, or left blank."
   expect tab.is_disabled("Chase this weather")
   tab.press("escape")
   expect headline(tab) == "9 perfect days out of 10"
@@ -51,7 +54,7 @@ test "each dropped file is a town" {
   tab.drop_files("Daily weather", ["Oslo.csv", "photo.png", "St. Ives.tsv"])
   expect tab.texts(role(:alert)) == ["photo.png isn’t UTF-8 text."]
   tab.click("Chase this weather")
-  expect tab.name_of(css("#ribbons")).ends_with("Oslo has 1. St. Ives has 0.")
+  expect town_scores(tab) == "Oslo has 1. St. Ives has 0."
 }
 
 test "records that are shorter than the shortest stay have no route until she shortens it" {
@@ -63,13 +66,12 @@ test "records that are shorter than the shortest stay have no route until she sh
 }
 
 test "she chooses the year, and the units of unlabeled columns" {
-  tab = open_tab("/")
-  tab.type("Shortest stay", "1")
+  tab = open_for_a_day()
   paste(tab, "town,date,warmth,wind,rain\nAustin,2020-05-01,72,5,0\nAustin,2024-05-01,40,5,0")
   expect tab.value("Year to travel") == "2024"
   tab.type("Year to travel", "2020")
   tab.type("If a column names no unit", "°F, mph, inches")
-  expect tab.texts(css(".verdict p")) == ["1 town, from 2020-05-01 to 2020-05-01."]
+  expect verdict(tab) == "1 town, from 2020-05-01 to 2020-05-01."
   tab.click("Chase this weather")
   expect headline(tab) == "1 perfect day out of 1"
 }
@@ -85,7 +87,7 @@ test "switching the sliders' units doesn't change what her pasted numbers mean" 
 test "a header with no rows can't be used" {
   tab = open_tab("/")
   paste(tab, "town,date,warmth,wind,rain")
-  expect tab.is_visible("There are no rows of weather yet.")
+  expect verdict(tab) == "There are no rows of weather yet."
   expect tab.is_disabled("Chase this weather")
 }
 
@@ -94,8 +96,7 @@ test "her towns can be used even if the browser has no room to keep them" {
   tab.set_storage_full(true)
   tab.type("Most moves", "2")
   tab.type("Shortest stay", "2")
-  paste(tab, table_of(three_towns))
-  tab.click("Chase this weather")
+  change_text(tab, table_of(three_towns))
   expect headline(tab) == "9 perfect days out of 10"
 }
 
@@ -116,7 +117,7 @@ test "if her saved towns can no longer be read, she's told, and can forget them"
   tab.reload()
   expect tab.texts(role(:alert)) == ["Your towns can’t be read. “Paste your weather” shows why."]
   tab.click("Paste your weather")
-  expect tab.is_visible("Line 3: “mild” should be a number for warmth, or left blank.")
+  expect verdict(tab) == "Line 3: “mild” should be a number for warmth, or left blank."
   tab.type("Daily weather", "")
   tab.click("Forget my towns")
   expect tab.texts(role(:alert)) == []
@@ -146,10 +147,9 @@ test "text that she hasn't used yet is kept after a reload" {
 test "a dialog that was left open doesn't undo the towns that she adds in another tab" {
   (one, other) = (open_three_towns(), open_tab("/"))
   one.click("Paste your weather")
-  paste(other, table_of(three_towns + [("Dale", "##")]))
-  other.click("Chase this weather")
+  change_text(other, table_of(three_towns + [("Dale", "##")]))
   one.click("Chase this weather")
-  expect other.name_of(css("#ribbons")).ends_with("Cove has 5. Dale has 2.")
+  expect town_scores(other).ends_with("Cove has 5. Dale has 2.")
 }
 
 type Interruption = close | escape | reload | accept | new_tab
@@ -195,33 +195,16 @@ test "she can give up her edits, and have the text of her towns again" {
   expect tab.value("Daily weather") == table_of(three_towns)
 }
 
-// Each file is a name and its lines. The shortest stay is 1, and the dialog is left open.
-fn open_files(files: [(Str, List<Text>)]) -> BrowserTab {
-  tab = open_tab("/")
-  tab.type("Shortest stay", "1")
-  tab.click("Paste your weather")
-  for (name, lines) in files {
-    tab.add_file(name, "text/csv", lines.join("\n").bytes)
-    tab.drop_files("Daily weather", [name])
-  }
-
-  tab
-}
-
-fn town_scores(tab: BrowserTab) -> Text {
-  tab.name_of(css("#ribbons")).cut_text("bloom. ").1 else ""
-}
-
 const source: Text = "# Source: Met Office"
-const heading: Text = "date,warmth,wind,rain"
 
 test "files that begin with the same comment keep their own names" {
-  tab = open_files([
-    ("Oslo.csv", [source, heading, "2026-01-01,20,5,0"]),
-    ("Bergen.csv", [source, heading, "2026-01-01,9,5,0"]),
+  tab = open_for_a_day()
+  add_files(tab, [
+    ("Oslo.csv", [source, plain_header, "2026-01-01,20,5,0"]),
+    ("Bergen.csv", [source, plain_header, "2026-01-01,9,5,0"]),
   ])
-  expect tab.texts(css(".verdict p")) == ["2 towns, from 2026-01-01 to 2026-01-01."]
-  expect tab.texts(css(".towns li")) == ["Oslo", "Bergen"]
+  expect verdict(tab) == "2 towns, from 2026-01-01 to 2026-01-01."
+  expect listed_towns(tab) == ["Oslo", "Bergen"]
   tab.click("Chase this weather")
   expect town_scores(tab) == "Oslo has 1. Bergen has 0."
   tab.reload()
@@ -229,25 +212,34 @@ test "files that begin with the same comment keep their own names" {
 }
 
 test "it takes a move to go between files that begin with the same comment" {
-  tab = open_files([
-    ("Oslo.csv", [source, heading, "2026-01-01,20,5,0"]),
-    ("Bergen.csv", [source, heading, "2026-01-02,21,5,0"]),
+  tab = open_for_a_day()
+  add_files(tab, [
+    ("Oslo.csv", [source, plain_header, "2026-01-01,20,5,0"]),
+    ("Bergen.csv", [source, plain_header, "2026-01-02,21,5,0"]),
   ])
   tab.click("Chase this weather")
   tab.type("Most moves", "0")
   expect headline(tab) == "1 perfect day out of 2"
   tab.type("Most moves", "1")
   expect headline(tab) == "2 perfect days out of 2"
-  expect tab.texts(css("tbody .town")) == ["Oslo", "Bergen"]
+  expect towns_visited(tab) == "Oslo, Bergen"
 }
 
 test "a file may have comments all round a header that begins with #" {
   // A spreadsheet may begin a file with a byte order mark.
   first = each(source, "\u{feff}" + source)
-  tab = open_files([
+  tab = open_for_a_day()
+  add_files(tab, [
     (
       "Oslo.csv",
-      [first, "#Units: metric", "# {heading}", "# checked", "2026-01-01,20,5,0", "# end of data"],
+      [
+        first,
+        "#Units: metric",
+        "# {plain_header}",
+        "# checked",
+        "2026-01-01,20,5,0",
+        "# end of data",
+      ],
     ),
   ])
   tab.click("Chase this weather")
@@ -255,8 +247,9 @@ test "a file may have comments all round a header that begins with #" {
 }
 
 test "a file with a title between its rows holds several towns" {
-  tab = open_files([
-    ("trip.csv", ["# Lisbon", heading, "2026-01-01,20,5,0", "# Kyoto", "2026-01-01,9,5,0"]),
+  tab = open_for_a_day()
+  add_files(tab, [
+    ("trip.csv", ["# Lisbon", plain_header, "2026-01-01,20,5,0", "# Kyoto", "2026-01-01,9,5,0"]),
   ])
   tab.click("Chase this weather")
   expect town_scores(tab) == "Lisbon has 1. Kyoto has 0."
@@ -265,18 +258,16 @@ test "a file with a title between its rows holds several towns" {
 test "in pasted text the last title wins, and the dialog names the towns so that she can tell" {
   tab = open_tab("/")
   row = "2026-01-01,20,5,0"
-  paste(tab, "# Oslo\n{source}\n{heading}\n{row}\n# Bath, UK\n{row}\n# end of data")
-  expect tab.texts(css(".towns li")) == ["Source: Met Office", "Bath, UK"]
+  paste(tab, "# Oslo\n{source}\n{plain_header}\n{row}\n# Bath, UK\n{row}\n# end of data")
+  expect listed_towns(tab) == ["Source: Met Office", "Bath, UK"]
 }
 
 test "a trace and a calm are readings of 0, and a spreadsheet's error is a missing one" {
-  tab = open_tab("/")
-  tab.type("Shortest stay", "1")
+  tab = open_for_a_day()
   rows = "2026-01-01,20,5,T\n2026-01-02,20,calm,0\n2026-01-03,#DIV/0!,5,0\n2026-01-04,20,5,#VALUE!"
-  paste(tab, "# Austin\n{heading}\n{rows}")
-  expect tab.texts(css(".verdict p")) == [
-    "1 town, from 2026-01-01 to 2026-01-04. In all, 2 days lack a reading and can’t be perfect.",
-  ]
+  paste(tab, "# Austin\n{plain_header}\n{rows}")
+  expect verdict(tab)
+    == "1 town, from 2026-01-01 to 2026-01-04. In all, 2 days lack a reading and can’t be perfect."
   tab.click("Chase this weather")
   expect headline(tab) == "2 perfect days out of 4"
   tab.type("Most rain", "0")
@@ -287,8 +278,6 @@ test "a trace and a calm are readings of 0, and a spreadsheet's error is a missi
   expect tab.texts(css(".rain output")) == ["1 mm or more"]
   expect town_scores(tab) == "Austin has 0."
 }
-
-fn verdict(tab: BrowserTab) -> Text { tab.texts(css(".verdict p")).join("") }
 
 fn oslo_and_bergen(header: Str) -> List<(Str, List<Text>)> {
   [
@@ -301,30 +290,30 @@ test "a file doesn't get the columns of the one before, and she can rename its o
   set_time_limit(120s)
   order = each([0, 1].list(), [1, 0].list(), [1].list())
   files = oslo_and_bergen("# date,t2m,rain,wind")
-  tab = open_files(order.map(at => files[at]))
+  tab = open_for_a_day()
+  add_files(tab, order.map(at => files[at]))
   expect verdict(tab).ends_with(": This header has no column for warmth.")
   expect tab.is_disabled("Chase this weather")
   tab.type("Daily weather", tab.value("Daily weather").replace("t2m", "warmth"))
-  expect tab.texts(css(".towns li")) == order.map(at => "{["Oslo", "Bergen"][at]}")
+  expect listed_towns(tab) == order.map(at => "{["Oslo", "Bergen"][at]}")
   tab.click("Chase this weather")
   expect headline(tab) == "0 perfect days out of 1"
   for at in order {
     tab.press_in(css("#ribbons"), "down")
-    expect tab.texts(css(".postcard b")).join(", ")
-      == ["5 °C, 30 km/h, 9 mm", "22 °C, 0 km/h, 15 mm"][at]
+    expect card_readings(tab) == ["5 °C, 30 km/h, 9 mm", "22 °C, 0 km/h, 15 mm"][at]
   }
 }
 
 test "a refused header is told every measure that it lacks" {
-  tab = open_files(oslo_and_bergen("# date,t2m,tp,wind"))
+  tab = open_for_a_day()
+  add_files(tab, oslo_and_bergen("# date,t2m,tp,wind"))
   expect verdict(tab).ends_with(": This header has no column for warmth or rain.")
   tab.type("Daily weather", "# A\ndate,maxtemp_c,maxwind_kph,totalprecip_mm\n2026-01-01,22,5,0")
   expect verdict(tab) == "Line 2: This header has no column for wind or rain."
 }
 
 test "tables that she pastes may share one header" {
-  tab = open_files([])
-  tab.paste("Daily weather", "# Oslo\n{heading}\n2026-01-01,22,5,0\n# Bergen\n2026-01-01,22,5,9")
-  tab.click("Chase this weather")
+  tab = open_for_a_day()
+  change_text(tab, "# Oslo\n{plain_header}\n2026-01-01,22,5,0\n# Bergen\n2026-01-01,22,5,9")
   expect town_scores(tab) == "Oslo has 1. Bergen has 0."
 }

@@ -1,8 +1,9 @@
 import json
-import test_tabs { BrowserTab, css, open_blank_tab, open_tab, role, wait }
+import test_tabs { BrowserTab, css, open_tab, role, wait }
 import ./driver {
-  add_plan, advice, change_text, headline, in_turn, itinerary_rows, listed_plans, open_in_turn,
-  off_days, open_table, paste, remove_first_plan, summary, table_of, towns_visited,
+  Device, add_plan, advice, change_text, headline, in_turn, itinerary_rows, listed_plans, off_days,
+  open_in_turn, open_page, open_table, paste, remove_first_plan, summary, table_of, town_scores,
+  towns_visited,
 }
 import ./plans { Plans }
 import ./samples { be_in, date, stay_out }
@@ -116,7 +117,7 @@ test "the route goes round the days that she stays out of a town, which keeps it
     "Birch,2026-01-06,2026-01-07,2,2",
     "Cedar,2026-01-08,2026-01-10,3,3",
   ]
-  expect tab.name_of(css("#ribbons")).contains("Birch has 4.")
+  expect town_scores(tab).contains("Birch has 4.")
 
   remove_first_plan(tab)
   add_plan(tab, stay_out("Birch", 1, 10))
@@ -226,18 +227,6 @@ test "two tabs keep each other's plans, and each removes just the one that she p
   expect one.value("Home") == "Ash"
 }
 
-type Device = desktop | narrow_window | phone
-
-fn open_on(device: Device) -> BrowserTab {
-  tab = open_blank_tab()
-  if device == :phone { tab.add_touch_screen() }
-  tab.set_reduced_motion(true)
-  if device != :desktop { tab.resize(390, 780) }
-  tab.visit("/")
-  show_plans(tab, device)
-  tab
-}
-
 fn show_plans(tab: BrowserTab, device: Device) {
   if device != :desktop { tab.click(role(:tab, "Plans")) }
 }
@@ -269,7 +258,8 @@ const three_months = [
 test "a double click or tap on a plan's cross removes just that plan" {
   set_time_limit(120s)
   device = each(Device.desktop, Device.phone)
-  tab = open_on(device)
+  tab = open_page(device)
+  show_plans(tab, device)
   for plan in three_months { add_plan(tab, plan) }
   left = listed_plans(tab)[1..].list()
   press_cross_twice(tab, device, 0)
@@ -288,7 +278,8 @@ test "a double click or tap on a plan's cross removes just that plan" {
 test "a double press on any row removes that plan and does nothing else, even among twins" {
   set_time_limit(300s)
   device: Device = each(Device.desktop, Device.narrow_window, Device.phone)
-  tab = open_on(device)
+  tab = open_page(device)
+  show_plans(tab, device)
   for months in [
     [0].list(),
     [0, 0].list(),
@@ -311,7 +302,8 @@ test "a double press on any row removes that plan and does nothing else, even am
 }
 
 test "removing a plan far down a phone's list leaves the list where it was" {
-  tab = open_on(:phone)
+  tab = open_page(:phone)
+  show_plans(tab, :phone)
   plans = Plans { dated: List.filled_by(12, day => stay_out("Maray", day + 1, day + 1)) }
   tab.store(:local, "continent_plans", json.encode(plans))
   row = css(".plans li:nth-child(6) button")

@@ -1,19 +1,19 @@
-import test_tabs { BrowserTab, css, wait }
-import ./driver { add_plan, day_x, joined_y, open_in_turn, open_table, open_three_towns, town_y }
+import test_tabs { css, wait }
+import ./driver {
+  add_plan, card, day_x, joined_y, open_in_turn, open_table, open_three_towns, town_y,
+}
 import ./samples { be_in, stay_out }
 
 with test_tabs
 
-fn lines(tab: BrowserTab) -> List<Text> { tab.texts(css(".postcard p")) }
-
 test "pointing at a day gives its readings, and what spoils it" {
   tab = open_three_towns()
   tab.point_at(css("#ribbons"), day_x(tab, 3), town_y(0))
-  expect lines(tab)
+  expect card(tab)
     == ["Ash Jan 4", "5 °C Warmth: too cold", "30 km/h Wind: too strong", "0 mm Rain: just right"]
   tab.point_at(css("#ribbons"), day_x(tab, 0), town_y(1))
   tab.click("°F")
-  expect lines(tab)
+  expect card(tab)
     == ["Birch Jan 1", "71.6 °F Warmth: just right", "6.21 mph Wind: just right", "— Rain: missing"]
 }
 
@@ -21,7 +21,7 @@ test "each way of missing a range has its own words" {
   tab = open_table("town,date,warmth,wind,rain\nAsh,2026-10-09,29,19,1.5")
   tab.click("Kite flying")
   tab.press_in(css("#ribbons"), "down")
-  expect lines(tab)
+  expect card(tab)
     == ["Ash Oct 9", "29 °C Warmth: too hot", "19 km/h Wind: too still", "1.5 mm Rain: too wet"]
   tab.click("Rainy read")
   expect tab.texts(css(".postcard .spoiler")) == ["29 °C Warmth: too hot", "1.5 mm Rain: too dry"]
@@ -30,28 +30,28 @@ test "each way of missing a range has its own words" {
 test "the joined ribbon tells of whichever town the route is in" {
   tab = open_three_towns()
   tab.point_at(css("#ribbons"), day_x(tab, 9), joined_y)
-  expect lines(tab)[0] == "Birch Jan 10, a perfect day"
+  expect card(tab)[0] == "Birch Jan 10, a perfect day"
   tab.type("Most moves", "0")
-  expect lines(tab)[0] == "Cove Jan 10"
+  expect card(tab)[0] == "Cove Jan 10"
 }
 
 test "the arrow keys move from day to day and town to town, and stop at the edges" {
   tab = open_three_towns()
   for key in ["left", "up", "right", "down", "down"] { tab.press_in(css("#ribbons"), key) }
-  expect lines(tab)[0] == "Birch Jan 2"
+  expect card(tab)[0] == "Birch Jan 2"
   for key in ["down", "down", "shift+right", "shift+right"] { tab.press(key) }
-  expect lines(tab)[0] == "Cove Jan 10"
+  expect card(tab)[0] == "Cove Jan 10"
   tab.press("shift+left")
-  expect lines(tab)[0] == "Cove Jan 3"
+  expect card(tab)[0] == "Cove Jan 3"
 }
 
 test "a day that the new records don't have is let go" {
   tab = open_three_towns()
   tab.click("Continent")
   tab.point_at(css("#ribbons"), 600.0, 400.0)
-  expect lines(tab).size == 4
+  expect card(tab).size == 4
   tab.click("Your towns")
-  expect lines(tab)[0].starts_with("Point at a ribbon")
+  expect card(tab)[0].starts_with("Point at a ribbon")
 }
 
 test "the tour follows the route to its end, unless she stops it or picks a day" {
@@ -59,20 +59,20 @@ test "the tour follows the route to its end, unless she stops it or picks a day"
   tab.click("Travel the year")
   wait(1700ms)
   tab.point_at(css("#ribbons"), day_x(tab, 0), town_y(0))
-  expect lines(tab)[0] == "Cove Jan 4, a perfect day"
+  expect card(tab)[0] == "Cove Jan 4, a perfect day"
   wait(5s)
-  expect lines(tab)[0] == "Birch Jan 10, a perfect day"
+  expect card(tab)[0] == "Birch Jan 10, a perfect day"
 
   tab.click("Travel the year")
   tab.click("Stop")
   wait(2s)
-  expect lines(tab)[0] == "Ash Jan 1, a perfect day"
+  expect card(tab)[0] == "Ash Jan 1, a perfect day"
 
   tab.click("Travel the year")
   tab.finger_down(css("#ribbons"), day_x(tab, 4), town_y(2))
   tab.finger_up()
   wait(2s)
-  expect lines(tab)[0] == "Cove Jan 5"
+  expect card(tab)[0] == "Cove Jan 5"
 }
 
 test "a reading that's just out of its range isn't rounded into it" {
@@ -82,7 +82,7 @@ test "a reading that's just out of its range isn't rounded into it" {
   tab.type("Most rain", "0")
   expect tab.texts(css(".wind output, .rain output")) == ["up to 10 mph", "none at all"]
   tab.press_in(css("#ribbons"), "down")
-  expect lines(tab)[2..] == ["10.004 mph Wind: too strong", "0.0002 in Rain: too wet"]
+  expect card(tab)[2..] == ["10.004 mph Wind: too strong", "0.0002 in Rain: too wet"]
 }
 
 test "the card says when a plan holds her in its town, or keeps her out" {
@@ -101,9 +101,9 @@ test "the card says when a plan holds her in its town, or keeps her out" {
     (0, 3, ""),
   ] {
     tab.point_at(css("#ribbons"), day_x(tab, day), town_y(town))
-    expect lines(tab)[4..].join("") == note
+    expect card(tab)[4..].join("") == note
   }
 
   tab.point_at(css("#ribbons"), day_x(tab, 3), town_y(1))
-  expect lines(tab)[0] == "Birch Jan 4, a perfect day"
+  expect card(tab)[0] == "Birch Jan 4, a perfect day"
 }

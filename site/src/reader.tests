@@ -2,7 +2,7 @@ import random
 import ./samples { date }
 import ./weather { Records, Town }
 
-const heading = "town,date,warmth,wind,rain\n"
+const header_with_town = "town,date,warmth,wind,rain\n"
 
 fn records_in(text: Str) -> Records {
   read(text, :metric).sheet.records(none) else panic("the text has rows")
@@ -15,7 +15,7 @@ fn problem_in(text: Str) -> Text {
 
 test "rows can come in any order, and what's left out is missing" {
   records = records_in(
-    heading
+    header_with_town
       + "Oslo,2026-01-03,-2,10,0\r\n\n\"Bath, UK\",2026-01-02,8,,1\n,,,,\nOSLO,2026-01-01,1,2\n"
   )
   expect records.first_date == date("2026-01-01")
@@ -38,11 +38,14 @@ test "each titled table can have its own preamble, separator and units, or use t
 
 test "a mistake is reported with its line" {
   expect problem_in("\nOslo,2026-01-01,1,2,3").starts_with("2: The first row should name")
-  expect problem_in(heading + "Oslo,1/2/2026,1,2,3").starts_with("2: “1/2/2026” should be a date")
-  expect problem_in(heading + "Oslo,2026-01-01,1,breezy,3")
+  expect problem_in(header_with_town + "Oslo,1/2/2026,1,2,3")
+    .starts_with("2: “1/2/2026” should be a date")
+  expect problem_in(header_with_town + "Oslo,2026-01-01,1,breezy,3")
     .starts_with("2: “breezy” should be a number for wind")
-  expect problem_in(heading + "Oslo,2026-01-01,1,5,2,3").starts_with("2: This row has 6 cells")
-  expect problem_in(heading + "\"Oslo,2026-01-01,1,2,3").starts_with("2: This doesn’t split")
+  expect problem_in(header_with_town + "Oslo,2026-01-01,1,5,2,3")
+    .starts_with("2: This row has 6 cells")
+  expect problem_in(header_with_town + "\"Oslo,2026-01-01,1,2,3")
+    .starts_with("2: This doesn’t split")
   expect problem_in("date,temp,wind,rain\n2026-01-01,1,2,3").starts_with("2: Which town is this?")
 }
 
@@ -52,7 +55,7 @@ test "a bad first row under a title isn't taken for a preamble" {
 }
 
 test "a day can be repeated only with the same readings" {
-  once = heading + "Oslo,2026-01-01,1,2,3\n"
+  once = header_with_town + "Oslo,2026-01-01,1,2,3\n"
   expect records_in(once + once) == records_in(once)
   expect problem_in(once + "Oslo,2026-01-01,1,2,")
     == "3: Oslo already has different readings for 2026-01-01."
@@ -60,12 +63,12 @@ test "a day can be repeated only with the same readings" {
 
 test "the 25th town is refused" {
   rows = List.filled_by(25, town => "Town {town},2026-01-01,1,2,3\n")
-  expect problem_in(heading + rows.join("")) == "26: There’s room for only 24 towns."
+  expect problem_in(header_with_town + rows.join("")) == "26: There’s room for only 24 towns."
 }
 
 test "no text makes it panic" (pieces: List<(u8, Text)>) {
   known = [
-    heading,
+    header_with_town,
     "\n",
     ",",
     "#",
@@ -75,12 +78,12 @@ test "no text makes it panic" (pieces: List<(u8, Text)>) {
     "1,2,3\n",
   ]
   text = pieces.map(((pick, other)) => "{known.get(pick % 10) else other}").join("")
-  reading = read(heading + text, :metric) catch _ { return }
+  reading = read(header_with_town + text, :metric) catch _ { return }
   expect (reading.sheet.records(none)?.day_count else 0) <= 366
 }
 
 test "a header that lacks one measure is told which, even after a good table" {
-  expect problem_in(heading + "Oslo,2026-01-01,1,2,3\n# Bath\nlatitude 51\ndate;temp;rain")
+  expect problem_in(header_with_town + "Oslo,2026-01-01,1,2,3\n# Bath\nlatitude 51\ndate;temp;rain")
     == "5: This header has no column for wind."
 }
 
@@ -101,8 +104,10 @@ test "a row that begins with an unknown error or has no date is refused, and isn
 }
 
 test "a town's name or a header may begin with #" {
-  expect records_in(heading + "#1 Beach,2026-01-01,21,1,0\nOslo,2026-01-01,2,1,0").towns.size == 2
-  expect records_in("#," + heading + "1,Oslo,2026-01-01,2,1,0").towns[0].name == "Oslo"
+  expect records_in(
+    header_with_town + "#1 Beach,2026-01-01,21,1,0\nOslo,2026-01-01,2,1,0"
+  ).towns.size == 2
+  expect records_in("#," + header_with_town + "1,Oslo,2026-01-01,2,1,0").towns[0].name == "Oslo"
   text = "# Oslo\ndate,temp,wind,rain\n# Bath\n# date,rain,wind,temp\n2026-01-01,21,1,0"
   expect records_in(text).towns
     == [Town { name: "Bath", days: [Weather { warmth: 0, wind: 1, rain: 21 }] }]
@@ -171,8 +176,7 @@ test "however a table is laid out, each reading reaches its own town, day and me
   }
 }
 
-// What comes of a table, which is its records or else the line that's refused.
-fn outcome_of(rows: [List<Text>], separator: Str) -> (Records?, Int?) {
+fn records_or_refused_line(rows: [List<Text>], separator: Str) -> (Records?, Int?) {
   text = "# Oslo\n" + rows.map(row => row.join(separator)).join("\n")
   reading = read(text, :metric) catch problem { return (none, problem.line) }
   (reading.sheet.records(none), none)
@@ -201,7 +205,8 @@ test "whatever a cell holds, it means the same in the first column as in any oth
   (column, separator) = (rng.below(5), [",", ";", "\t"][rng.below(3)])
   rows[1 + rng.below(3)][column] = word
   for edit row in rows { row.swap(0, column) }
-  expect outcome_of(rows, separator) == outcome_of(rows.map(row => row.reversed()), separator)
+  expect records_or_refused_line(rows, separator)
+    == records_or_refused_line(rows.map(row => row.reversed()), separator)
 }
 
 test "a row that's separated unlike its header is refused, and isn't a day with no readings" {

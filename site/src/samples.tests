@@ -47,3 +47,6 @@ pub fn be_in(town: Str, first: Int, last: Int) -> Plan {
 pub fn stay_out(town: Str, first: Int, last: Int) -> Plan {
   Plan { ..be_in(town, first, last), kind: :stay_out }
 }
+
+// The header of a table that has no town column.
+pub const plain_header = "date,warmth,wind,rain"

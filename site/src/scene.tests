@@ -89,12 +89,12 @@ test "a forgiven day blooms, on its town's ribbon and on the joined one" {
 }
 
 // Opens one town, Ash. Each row is a day of January, and then its warmth, wind and rain.
-fn open_ash(rows: [Str]) -> BrowserTab {
+fn open_january(rows: [Str]) -> BrowserTab {
   open_table("# Ash\ndate,warmth,wind,rain\n" + rows.map(row => "2026-01-{row}").join("\n"))
 }
 
 test "every kind of gap is a hole, and counts for nothing when any weather would do" {
-  tab = open_ash([
+  tab = open_january([
     "1,20,5,0", "2,,5,0", "3,20,NA,0", "4,20,5", "5,-9999,5,0", "6,20,-9999,0", "7,20,99.99,0",
     "8,20,5,999", "10,20,5,0",
   ])
@@ -134,7 +134,7 @@ fn painted_depths(tab: BrowserTab, day: Int) -> List<F64> {
 
 test "the warmth line rises with the warmth, and more rain hangs lower" {
   // These days are holes and there's no route, so nothing else but dots is painted on them.
-  tab = open_ash(["1,0,,", "2,0,,", "3,30,,", "4,30,,", "6,,,0", "8,,,7.5", "10,,,30"])
+  tab = open_january(["1,0,,", "2,0,,", "3,30,,", "4,30,,", "6,,,0", "8,,,7.5", "10,,,30"])
   tab.type("Shortest stay", "11")
   expect painted_depths(tab, 1) == [0.8]
   expect painted_depths(tab, 2) == [0.2]

@@ -1,6 +1,6 @@
 import test_tabs { BoundingBox, BrowserTab, css, open_tab, role, wait }
 import ./continent
-import ./driver { add_plan, open_table, table_of }
+import ./driver { add_plan, card, open_table, table_of, town_scores }
 import ./samples { stay_out }
 
 with test_tabs
@@ -13,7 +13,7 @@ test "the canvas tells a screen reader how many days are in bloom" {
         and (day.wind else 99) <= 22
         and (day.rain else 99) <= 1
     )
-    expect tab.name_of(css("#ribbons")).contains("{town.name} has {picnics}.")
+    expect town_scores(tab).contains("{town.name} has {picnics}.")
   }
 }
 
@@ -78,13 +78,13 @@ test "on a phone, the card is slimmer than one ribbon's row until a day is picke
     tab.resize(width, height)
     expect tab.bounding_box(css(".postcard")).height <= 46.0
     expect not tab.overflows_horizontally(css("html, .postcard"))
-    expect tab.texts(css(".postcard p")).size == 1 and tab.is_visible("Travel the year")
+    expect card(tab).size == 1 and tab.is_visible("Travel the year")
   }
 
   expect tab.is_visible("Tap a ribbon to read a day’s weather.")
   tab.finger_down(css("#ribbons"), 60.0, 180.0)
   tab.finger_up()
-  expect tab.texts(css(".postcard p")).size == 4
+  expect card(tab).size == 4
   expect_row_in_sight(tab, 1, 24, 800)
 }
 

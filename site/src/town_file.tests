@@ -1,8 +1,7 @@
 import random
 import ./reader
+import ./samples { plain_header }
 import ./weather { Amount, Town, Weather }
-
-const heading = "date,warmth,wind,rain"
 
 fn towns_in(text: Str) -> List<Town> {
   reader.read(text, :metric).sheet.records(none)?.towns else []
@@ -52,21 +51,22 @@ test "each file is its own town, whatever comments come before or after its rows
 
 test "a file with a title between two rows is read as if it were pasted under its name" {
   (above, below) = (each("", "# Lisbon\n"), each("", "\n# end of data"))
-  between = each("# Kyoto", "#Kyoto\n{heading}", "{heading}\n# Kyoto", "# Source\n\n# Kyoto")
-  contents = "{above}{heading}\n2026-01-01,20,5,0\n{between}\n2026-01-02,9,5,0{below}"
+  between =
+    each("# Kyoto", "#Kyoto\n{plain_header}", "{plain_header}\n# Kyoto", "# Source\n\n# Kyoto")
+  contents = "{above}{plain_header}\n2026-01-01,20,5,0\n{between}\n2026-01-02,9,5,0{below}"
   expect names_in(add_to("", "trip.csv", contents))
     == [if above == "" { "trip" } else { "Lisbon" }, "Kyoto"]
 }
 
 test "a file with a town column is left as it is" {
-  contents = "# Source\ntown,{heading}\n# checked\n#1 Beach,2026-01-01,20,5,0\n# end of data"
+  contents = "# Source\ntown,{plain_header}\n# checked\n#1 Beach,2026-01-01,20,5,0\n# end of data"
   text = add_to("", "trip.csv", contents)
   expect text == "# trip\n{contents}" and names_in(text) == ["#1 Beach"]
 }
 
 test "a file has the right towns once she has mended a mistake in it" {
   (wrong, right) = each(("t2m", "warmth"), (",mild,", ",20,"), ("1/13/2026", "2026-01-13"))
-  table = "{heading}\n# checked\n2026-01-13,20,5,0"
+  table = "{plain_header}\n# checked\n2026-01-13,20,5,0"
   for (contents, names) in [
     ("# Source\n{table}\n# end of data", "Oslo"),
     ("# Source\n{table}\n# Kyoto\n2026-01-13,20,5,0", "checked, Kyoto"),
@@ -79,19 +79,22 @@ test "a file has the right towns once she has mended a mistake in it" {
 
 test "a comment that's a title only below some tables never takes the name" {
   (separator, comment) = (each(",", ";"), each("#Latitude 59,9", "#Year;2026"))
-  table = "{heading}\n2026-01-01,20,5,0\n"
+  table = "{plain_header}\n2026-01-01,20,5,0\n"
   text = add_to("", "Oslo.csv", table.replace(",", separator))
   expect names_in(add_to(text, "Bergen.csv", "{comment}\n{table}")) == ["Oslo", "Bergen"]
 }
 
 test "comments stay in the text, above the file's name" {
-  expect add_to("", "Oslo.csv", "#Units: metric\n{heading}\n2026-01-01,20,5,0\n# end of data\n")
-    == "# Units: metric\n# end of data\n# Oslo\n{heading}\n2026-01-01,20,5,0\n"
+  expect add_to(
+    "",
+    "Oslo.csv",
+    "#Units: metric\n{plain_header}\n2026-01-01,20,5,0\n# end of data\n",
+  ) == "# Units: metric\n# end of data\n# Oslo\n{plain_header}\n2026-01-01,20,5,0\n"
 }
 
 test "a footer that she has to delete isn't a row, so a comment above it doesn't cost the name" {
   footer = each("Total,20,5,0", "Downloaded,2026-02-01")
-  text = add_to("", "Oslo.csv", "# Source\n{heading}\n2026-01-01,20,5,0\n# Summary\n{footer}")
+  text = add_to("", "Oslo.csv", "# Source\n{plain_header}\n2026-01-01,20,5,0\n# Summary\n{footer}")
   expect names_in(text.replace(footer, "")) == ["Oslo"]
 }
 
@@ -118,7 +121,7 @@ fn drawn_file(day: Int, edit rng: random.Rng) -> Text {
 }
 
 // Why the text is refused, or else each day that has a reading.
-fn outcome_of(text: Str) -> (Text?, List<Text>) {
+fn refusal_or_days(text: Str) -> (Text?, List<Text>) {
   reading = reader.read(text, :metric) catch problem { return (problem.message, []) }
   records = reading.sheet.records(2026) else return (none, [])
   var days = List<Text>()
@@ -135,25 +138,25 @@ fn outcome_of(text: Str) -> (Text?, List<Text>) {
 
 test "a file is read as it is alone, whatever was added or typed before it" (seeds: [u32; 3]) {
   var text = if seeds[0] % 2 == 0 { "" } else { "# Typed\nrain;wind;temp;date\n1;2;3;2026-01-09" }
-  var days = outcome_of(text).1
+  var days = refusal_or_days(text).1
   for number, seed in seeds {
     var rng = random.new(seed)
     (name, contents) = (file_names[rng.below(file_names.size)], drawn_file(number + 1, edit rng))
-    (problem, own_days) = outcome_of(add_to("", name, contents))
+    (problem, own_days) = refusal_or_days(add_to("", name, contents))
     if problem is not none {
-      expect outcome_of(add_to(text, name, contents)).0 == problem
+      expect refusal_or_days(add_to(text, name, contents)).0 == problem
       continue
     }
 
     text = add_to(text, name, contents)
     days += own_days
-    expect outcome_of(text) == (none, days.sorted())
+    expect refusal_or_days(text) == (none, days.sorted())
   }
 }
 
 test "a file with no header is refused, and doesn't use the one before" {
-  text = add_to("", "Oslo.csv", "{heading}\n2026-01-01,20,5,0")
-  expect outcome_of(add_to(text, "Bergen.csv", "2026-01-01,20,5,0")).0
+  text = add_to("", "Oslo.csv", "{plain_header}\n2026-01-01,20,5,0")
+  expect refusal_or_days(add_to(text, "Bergen.csv", "2026-01-01,20,5,0")).0
     == "The first row should name the columns: date, warmth, wind and rain."
 }
 
@@ -172,9 +175,9 @@ test "a header is told just what it lacks, with or without #, pasted or in a fil
       for above in ["", "# Source\n", "Export date|2026-02-01\n"] {
         contents =
           "{above}{mark}date|{known}\n# checked\n2026-01-01|22|15|0".replace("|", separator)
-        for before in ["", "# Oslo\n{heading}\n2026-01-01,5,30,9\n"] {
+        for before in ["", "# Oslo\n{plain_header}\n2026-01-01,5,30,9\n"] {
           for text in [add_to(before, "Bergen.csv", contents), "{before}# Bergen\n{contents}"] {
-            expect outcome_of(text).0 == "This header has no column for {lacking}."
+            expect refusal_or_days(text).0 == "This header has no column for {lacking}."
           }
         }
       }
@@ -183,13 +186,13 @@ test "a header is told just what it lacks, with or without #, pasted or in a fil
 }
 
 test "a comment that mentions the date isn't a header, unless the rows below it have no other" {
-  table = "{heading}\n2026-01-01,20,5,0"
+  table = "{plain_header}\n2026-01-01,20,5,0"
   contents = each(
     "# date,t2m,tp,wind\n{table}",
     "Export date,version\n2027-01-08,3\n{table}",
-    "{heading}\n# date,°C,km/h,mm\n2026-01-01,20,5,0",
+    "{plain_header}\n# date,°C,km/h,mm\n2026-01-01,20,5,0",
     "{table}\n# date,t2m,rain,wind",
-    "{heading},town\n2026-01-01,20,5,0,Oslo\n# date checked, wind mended\n2026-01-02,20,5,0,Oslo",
+    "{plain_header},town\n2026-01-01,20,5,0,Oslo\n# date checked, wind mended\n2026-01-02,20,5,0,Oslo",
   )
   expect names_in(add_to("", "Oslo.csv", contents)) == ["Oslo"]
 }
