@@ -7,7 +7,7 @@ import ./samples { date }
 
 with test_tabs
 
-test "it fits a phone, with the controls in sight beside the ribbons" {
+test "the page fits a phone, with the controls in sight beside the ribbons" {
   tab = open_three_towns()
   tab.resize(360, 740)
   tab.press_in(css("#ribbons"), "right")
@@ -54,7 +54,7 @@ test "the most towns, the longest year and the most moves get their best route" 
   expect tab.texts(css(".postcard .place")) == ["Town 23 Oct 7, a perfect day"]
 }
 
-test "with a home and the most plans too, they get their best route or the nearest limits" {
+test "at the largest size, a home and 12 plans get their best route or the nearest limits" {
   set_time_limit(300s)
   tab = open_largest()
   tab.type("Home", "Town 0")

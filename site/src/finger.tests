@@ -123,7 +123,7 @@ test "no swipe from any of the controls changes anything, and the keys still wor
   }
 }
 
-test "nor does a swipe from the rest of the page, or from a dialog or what's round it" {
+test "no swipe from the rest of the page, a dialog or what's round it changes anything" {
   set_time_limit(240s)
   tab = open_page(:phone)
   for target in ["New continent", css("#ribbons"), "Travel the year", css("#map"), "When"] {

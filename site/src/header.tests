@@ -30,7 +30,7 @@ test "a row that lacks a column isn't a header" {
   expect described(each("date,temp,wind", "temp,wind,rain", "Windsor,2026-01-01,1,2,3")) is none
 }
 
-test "the word in means inches only at the end of a name" {
+test "“in” means inches in “Rain (in)”, but not in “Rain in town”" {
   expect unit_in("Rain (in)", :rain) == :inches
   expect unit_in("Rain in town", :rain) is none
 }

@@ -63,7 +63,8 @@ test "the counts take in forgiven days" with test_tabs, Lettering = FakeLetterin
   expect beside(words, town_y(1)) == ["Birch", "8 perfect days"]
 }
 
-test "on a phone, they're above it" with test_tabs, Lettering = FakeLettering {} {
+test "on a phone, each ribbon has its name and its count above it"
+    with test_tabs, Lettering = FakeLettering {} {
   tab = open_three_towns()
   words = painted_by(tab, () => tab.resize(360, 740))
   expect near(words, 30.0, town_y(1) - 26.0, 30.0) == ["Birch", "3 perfect days"]

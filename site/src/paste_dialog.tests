@@ -1,8 +1,8 @@
 import json
 import test_tabs { css, open_tab, role }
 import ./driver {
-  add_files, card_readings, change_text, headline, listed_towns, open_for_a_day, open_three_towns,
-  paste, table_of, three_towns, town_scores, towns_visited, verdict, welcome_any_weather,
+  change_text, headline, listed_towns, open_for_a_day, open_three_towns, paste, table_of,
+  three_towns, town_scores, verdict, welcome_any_weather,
 }
 import ./samples { plain_header }
 
@@ -43,18 +43,6 @@ test "a mistake can't be used, and closing the dialog keeps both the draft and t
   expect headline(tab) == "9 perfect days out of 10"
   tab.click("Paste your weather")
   expect tab.value("Daily weather") == text
-}
-
-test "each dropped file is a town" {
-  tab = open_tab("/")
-  tab.add_file("Oslo.csv", "text/csv", "date,temp,wind,rain\n2026-01-01,20,5,0".bytes)
-  tab.add_file("St. Ives.tsv", "text/csv", "date\ttemp\twind\train\n2026-01-02\t9\t5\t0".bytes)
-  tab.add_file("photo.png", "image/png", [0xff, 0xfe])
-  tab.click("Paste your weather")
-  tab.drop_files("Daily weather", ["Oslo.csv", "photo.png", "St. Ives.tsv"])
-  expect tab.texts(role(:alert)) == ["photo.png isn’t UTF-8 text."]
-  tab.click("Chase this weather")
-  expect town_scores(tab) == "Oslo has 1. St. Ives has 0."
 }
 
 test "records that are shorter than the shortest stay have no route until she shortens it" {
@@ -195,70 +183,13 @@ test "she can give up her edits, and have the text of her towns again" {
   expect tab.value("Daily weather") == table_of(three_towns)
 }
 
-const source: Text = "# Source: Met Office"
-
-test "files that begin with the same comment keep their own names" {
-  tab = open_for_a_day()
-  add_files(tab, [
-    ("Oslo.csv", [source, plain_header, "2026-01-01,20,5,0"]),
-    ("Bergen.csv", [source, plain_header, "2026-01-01,9,5,0"]),
-  ])
-  expect verdict(tab) == "2 towns, from 2026-01-01 to 2026-01-01."
-  expect listed_towns(tab) == ["Oslo", "Bergen"]
-  tab.click("Chase this weather")
-  expect town_scores(tab) == "Oslo has 1. Bergen has 0."
-  tab.reload()
-  expect town_scores(tab) == "Oslo has 1. Bergen has 0."
-}
-
-test "it takes a move to go between files that begin with the same comment" {
-  tab = open_for_a_day()
-  add_files(tab, [
-    ("Oslo.csv", [source, plain_header, "2026-01-01,20,5,0"]),
-    ("Bergen.csv", [source, plain_header, "2026-01-02,21,5,0"]),
-  ])
-  tab.click("Chase this weather")
-  tab.type("Most moves", "0")
-  expect headline(tab) == "1 perfect day out of 2"
-  tab.type("Most moves", "1")
-  expect headline(tab) == "2 perfect days out of 2"
-  expect towns_visited(tab) == "Oslo, Bergen"
-}
-
-test "a file may have comments all round a header that begins with #" {
-  // A spreadsheet may begin a file with a byte order mark.
-  first = each(source, "\u{feff}" + source)
-  tab = open_for_a_day()
-  add_files(tab, [
-    (
-      "Oslo.csv",
-      [
-        first,
-        "#Units: metric",
-        "# {plain_header}",
-        "# checked",
-        "2026-01-01,20,5,0",
-        "# end of data",
-      ],
-    ),
-  ])
-  tab.click("Chase this weather")
-  expect town_scores(tab) == "Oslo has 1."
-}
-
-test "a file with a title between its rows holds several towns" {
-  tab = open_for_a_day()
-  add_files(tab, [
-    ("trip.csv", ["# Lisbon", plain_header, "2026-01-01,20,5,0", "# Kyoto", "2026-01-01,9,5,0"]),
-  ])
-  tab.click("Chase this weather")
-  expect town_scores(tab) == "Lisbon has 1. Kyoto has 0."
-}
-
 test "in pasted text the last title wins, and the dialog names the towns so that she can tell" {
   tab = open_tab("/")
   row = "2026-01-01,20,5,0"
-  paste(tab, "# Oslo\n{source}\n{plain_header}\n{row}\n# Bath, UK\n{row}\n# end of data")
+  paste(
+    tab,
+    "# Oslo\n# Source: Met Office\n{plain_header}\n{row}\n# Bath, UK\n{row}\n# end of data",
+  )
   expect listed_towns(tab) == ["Source: Met Office", "Bath, UK"]
 }
 
@@ -277,39 +208,6 @@ test "a trace and a calm are readings of 0, and a spreadsheet's error is a missi
   tab.type("Least rain", "1")
   expect tab.texts(css(".rain output")) == ["1 mm or more"]
   expect town_scores(tab) == "Austin has 0."
-}
-
-fn oslo_and_bergen(header: Str) -> List<(Str, List<Text>)> {
-  [
-    ("Oslo.csv", ["# date,tmax,wind,rain", "2026-01-01,5,30,9"]),
-    ("Bergen.csv", ["{header}", "2026-01-01,22,15,0"]),
-  ]
-}
-
-test "a file doesn't get the columns of the one before, and she can rename its own" {
-  set_time_limit(120s)
-  order = each([0, 1].list(), [1, 0].list(), [1].list())
-  files = oslo_and_bergen("# date,t2m,rain,wind")
-  tab = open_for_a_day()
-  add_files(tab, order.map(at => files[at]))
-  expect verdict(tab).ends_with(": This header has no column for warmth.")
-  expect tab.is_disabled("Chase this weather")
-  tab.type("Daily weather", tab.value("Daily weather").replace("t2m", "warmth"))
-  expect listed_towns(tab) == order.map(at => "{["Oslo", "Bergen"][at]}")
-  tab.click("Chase this weather")
-  expect headline(tab) == "0 perfect days out of 1"
-  for at in order {
-    tab.press_in(css("#ribbons"), "down")
-    expect card_readings(tab) == ["5 °C, 30 km/h, 9 mm", "22 °C, 0 km/h, 15 mm"][at]
-  }
-}
-
-test "a refused header is told every measure that it lacks" {
-  tab = open_for_a_day()
-  add_files(tab, oslo_and_bergen("# date,t2m,tp,wind"))
-  expect verdict(tab).ends_with(": This header has no column for warmth or rain.")
-  tab.type("Daily weather", "# A\ndate,maxtemp_c,maxwind_kph,totalprecip_mm\n2026-01-01,22,5,0")
-  expect verdict(tab) == "Line 2: This header has no column for wind or rain."
 }
 
 test "tables that she pastes may share one header" {

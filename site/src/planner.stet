@@ -2,9 +2,7 @@
 import ./bindings { Binding }
 import ./layers { Choice, all_layers, are_best, can_begin, is_no_better, score_from }
 import ./matches { Matches }
-import ./route {
-  Limits, Stay, fits, is_allowed, is_best_score, none_fits, perfect_days, perfect_days_in,
-}
+import ./route { Limits, Stay, fits, is_allowed, is_best_score, none_fits, perfect_days }
 
 pub data BestRoute {
   stays: List<Stay>,

@@ -5,7 +5,7 @@ import ./colors
 import ./flowers { Flowers }
 import ./geometry { Point, mix }
 import ./layout { Lane, Layout }
-import ./pen { Pen, add_dot, fill_dot, fill_with, stroke_with }
+import ./pen { Pen, fill_with, stroke_with }
 import ./route { Stay }
 import ./units { Unit }
 import ./weather { Weather }
