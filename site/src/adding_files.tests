@@ -1,8 +1,8 @@
 // Page tests of adding files in the paste dialog. town_file.tests has the finer rules.
 import test_tabs { css, open_tab, role }
 import ./driver {
-  add_files, card_readings, headline, listed_towns, open_for_a_day, town_scores, towns_visited,
-  verdict,
+  add_files, card_readings, headline, listed_towns, open_for_a_day, replace_in_text, town_scores,
+  towns_visited, verdict,
 }
 import ./samples { plain_header }
 
@@ -95,7 +95,7 @@ test "a file doesn't get the columns of the one before, and she can rename its o
   add_files(tab, order.map(at => files[at]))
   expect verdict(tab).ends_with(": This header has no column for warmth.")
   expect tab.is_disabled("Chase this weather")
-  tab.type("Daily weather", tab.value("Daily weather").replace("t2m", "warmth"))
+  replace_in_text(tab, "t2m", "warmth")
   expect listed_towns(tab) == order.map(at => "{["Oslo", "Bergen"][at]}")
   tab.click("Chase this weather")
   expect headline(tab) == "0 perfect days out of 1"
@@ -111,4 +111,19 @@ test "a refused header is told every measure that it lacks" {
   expect verdict(tab).ends_with(": This header has no column for warmth or rain.")
   tab.type("Daily weather", "# A\ndate,maxtemp_c,maxwind_kph,totalprecip_mm\n2026-01-01,22,5,0")
   expect verdict(tab) == "Line 2: This header has no column for wind or rain."
+}
+
+test "the dialog has one note for each different header, and each file keeps its own units" {
+  tab = open_for_a_day()
+  add_files(tab, [
+    ("Oslo.csv", ["date,temp,wind,rain", "2026-01-01,22,5,0"]),
+    ("Bergen.csv", ["date,temp,wind,rain", "2026-01-01,9,5,0"]),
+    ("Miami.csv", ["date,tmax (°F),wind (mph),rain (in)", "2026-01-01,77,10,0"]),
+  ])
+  expect tab.texts(css(".verdict small")) == [
+    "Warmth is “temp” in °C, wind is “wind” in km/h, and rain is “rain” in mm.",
+    "Warmth is “tmax (°F)” in °F, wind is “wind (mph)” in mph, and rain is “rain (in)” in in.",
+  ]
+  tab.click("Chase this weather")
+  expect town_scores(tab) == "Oslo has 1. Bergen has 0. Miami has 1."
 }

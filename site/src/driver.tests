@@ -18,6 +18,13 @@ pub const in_turn: List<(Text, Text)> = [
   ("Cedar", ".......###"),
 ]
 
+// With stays of one day, the best route has 3 days in Ash, 5 in Birch and 2 in Cove.
+pub const uneven_spells: List<(Text, Text)> = [
+  ("Ash", "###......."),
+  ("Birch", "...#####.."),
+  ("Cove", "........##"),
+]
+
 // With two moves and stays of two days, every day can be perfect only if she forgives Ash's two.
 pub const off_days: List<(Text, Text)> = [("Ash", "#w#r#....."), ("Birch", ".###.#####")]
 
@@ -54,6 +61,11 @@ pub fn paste(tab: BrowserTab, text: Str) {
 pub fn change_text(tab: BrowserTab, text: Str) {
   paste(tab, text)
   tab.click("Chase this weather")
+}
+
+// Edits the text of the dialog, which has to be open.
+pub fn replace_in_text(tab: BrowserTab, wrong: Str, right: Str) {
+  tab.type("Daily weather", tab.value("Daily weather").replace(wrong, right))
 }
 
 // Each file is a name and its lines. The dialog is left open.
@@ -156,6 +168,14 @@ pub fn day_x(tab: BrowserTab, day: Int) -> F64 { dawn_x(tab, 2 * day + 1, 20) }
 // Where a day begins, in records of any length.
 pub fn dawn_x(tab: BrowserTab, day: Int, day_count: Int) -> F64 {
   124.0 + (tab.bounding_box(css("#ribbons")).width - 129.0) * F64(day) / F64(day_count)
+}
+
+// The days on which a line crosses the gap between the first two towns.
+pub fn marked_days(tab: BrowserTab) -> List<Int> {
+  gap_y = (town_y(0) + town_y(1)) / 2.0
+  List
+    .filled_by(10, day => day)
+    .filter(day => tab.color_at(css("#ribbons"), day_x(tab, day), gap_y).a > 0)
 }
 
 // On the map, the three towns go clockwise from the top. These are shares of its width.

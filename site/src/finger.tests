@@ -15,17 +15,18 @@ fn swipe_up(tab: BrowserTab, target: Str, x: F64, y: F64) {
   expect tab.bounding_box(page).y < top
 }
 
-fn warmth_and_headline(tab: BrowserTab) -> (Text, Text) {
-  (tab.texts(css(".warmth output"))[0], headline(tab))
+// The words beside a slider, and the headline.
+fn shown_and_headline(tab: BrowserTab, slider: Str) -> (Text, Text) {
+  (tab.texts(css(".{slider} output"))[0], headline(tab))
 }
 
 test "a swipe up from a slider only scrolls" {
   set_time_limit(120s)
   tab = open_page(:phone)
   swipe_up(tab, page, 80.0, 758.0)
-  expect warmth_and_headline(tab) == ("18 to 26 °C", "269 perfect days out of 365")
+  expect shown_and_headline(tab, "warmth") == ("18 to 26 °C", "269 perfect days out of 365")
   tab.reload()
-  expect warmth_and_headline(tab) == ("18 to 26 °C", "269 perfect days out of 365")
+  expect shown_and_headline(tab, "warmth") == ("18 to 26 °C", "269 perfect days out of 365")
   tab.tap(role(:tab, "Limits"))
   swipe_up(tab, "Most moves", 120.0, 8.0)
   expect tab.value("Most moves") == "6" and tab.texts(css(".moves output")) == ["6"]
@@ -58,14 +59,33 @@ test "a sideways drag moves a thumb as it goes, and so does a tap" {
   if each(true, false) {
     tab.finger_down(page, 208.0, 758.0)
     tab.finger_move(page, 80.0, 758.0)
-    expect warmth_and_headline(tab) == ("-1 to 26 °C", "333 perfect days out of 365")
+    expect shown_and_headline(tab, "warmth") == ("-1 to 26 °C", "333 perfect days out of 365")
   } else {
     tab.finger_down(page, 80.0, 758.0)
   }
 
   tab.finger_up()
   tab.reload()
-  expect warmth_and_headline(tab) == ("-1 to 26 °C", "333 perfect days out of 365")
+  expect shown_and_headline(tab, "warmth") == ("-1 to 26 °C", "333 perfect days out of 365")
+}
+
+test "a limit follows a sideways drag as it goes, and a touch once it lifts" {
+  set_time_limit(120s)
+  tab = open_page(:phone)
+  tab.tap(role(:tab, "Limits"))
+  width = tab.bounding_box("Most moves").width
+  tab.finger_down("Most moves", width * 0.2, 8.0)
+  tab.finger_move("Most moves", width - 1.0, 8.0)
+  expect shown_and_headline(tab, "moves") == ("30", "277 perfect days out of 365")
+  tab.finger_up()
+
+  tab.finger_down("Shortest stay", 1.0, 8.0)
+  expect shown_and_headline(tab, "stay") == ("21 days", "277 perfect days out of 365")
+  tab.finger_up()
+  expect shown_and_headline(tab, "stay") == ("1 day", "310 perfect days out of 365")
+  tab.reload()
+  tab.tap(role(:tab, "Limits"))
+  expect shown_and_headline(tab, "stay") == ("1 day", "310 perfect days out of 365")
 }
 
 // Each is the points that a finger goes through, from where it lands. The third is as slanted as a
@@ -144,7 +164,7 @@ test "a touch that's interrupted before it moves changes nothing, and the mouse 
   tab = open_page(:phone)
   tab.finger_down(page, 80.0, 758.0)
   tab.cancel_touch()
-  expect warmth_and_headline(tab) == ("18 to 26 °C", "269 perfect days out of 365")
+  expect shown_and_headline(tab, "warmth") == ("18 to 26 °C", "269 perfect days out of 365")
   expect tab.value("Least warmth") == "18"
   tab.point_at(page, 200.0, 450.0)
   expect card(tab)[0].starts_with("Port Corenne Jul 7")

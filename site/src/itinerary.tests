@@ -1,6 +1,9 @@
 import csv
 import test_tabs { css }
-import ./driver { change_text, itinerary_rows, open_table, open_three_towns, table_of }
+import ./driver {
+  change_text, itinerary_rows, open_for_a_day, open_table, open_three_towns, table_of,
+  towns_visited, uneven_spells,
+}
 import ./samples { date }
 
 with test_tabs
@@ -24,6 +27,20 @@ test "the download has the same stays" {
     "Ash,2026-01-01,2026-01-03,3,3",
     "Cove,2026-01-04,2026-01-07,4,3",
     "Birch,2026-01-08,2026-01-10,3,3",
+  ]
+}
+
+test "a heading sorts the itinerary, and leaves the download in the order of its dates" {
+  tab = open_for_a_day()
+  change_text(tab, table_of(uneven_spells))
+  expect towns_visited(tab) == "Ash, Birch, Cove"
+  tab.click("Perfect days")
+  expect towns_visited(tab) == "Cove, Ash, Birch"
+  tab.click("Download")
+  expect tab.downloads()[0].text().lines()[1..] == [
+    "Ash,2026-01-01,2026-01-03,3,3",
+    "Birch,2026-01-04,2026-01-08,5,5",
+    "Cove,2026-01-09,2026-01-10,2,2",
   ]
 }
 

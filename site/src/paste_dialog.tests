@@ -1,8 +1,8 @@
 import json
 import test_tabs { css, open_tab, role }
 import ./driver {
-  change_text, headline, listed_towns, open_for_a_day, open_three_towns, paste, table_of,
-  three_towns, town_scores, verdict, welcome_any_weather,
+  change_text, headline, listed_towns, open_for_a_day, open_three_towns, paste, replace_in_text,
+  table_of, three_towns, town_scores, verdict, welcome_any_weather,
 }
 import ./samples { plain_header }
 
@@ -214,4 +214,31 @@ test "tables that she pastes may share one header" {
   tab = open_for_a_day()
   change_text(tab, "# Oslo\n{plain_header}\n2026-01-01,22,5,0\n# Bergen\n2026-01-01,22,5,9")
   expect town_scores(tab) == "Oslo has 1. Bergen has 0."
+}
+
+test "a header is refused for a lacking measure, then for a unit, and then for an unsure column" {
+  tab = open_for_a_day()
+  paste(tab, "# A\ndate,Min temp,Max temp (sea level),Wind (Beaufort),tp\n2026-01-01,22,35,3,0")
+  expect verdict(tab) == "Line 2: This header has no column for rain."
+  replace_in_text(tab, "tp", "rain")
+  expect verdict(tab) == "Line 2: “Wind (Beaufort)” is in a unit that this page can’t convert."
+  replace_in_text(tab, "Wind (Beaufort)", "wind")
+  expect verdict(tab)
+    == "Line 2: The warmth could be “Min temp” or “Max temp (sea level)”. Rename the right one “warmth”, with its unit."
+}
+
+test "of two headers that lack as many measures, the later is reported" {
+  tab = open_for_a_day()
+  paste(tab, "# A\ndate,temp,ws,tp\ndate,t2m,wind,tp\n2026-01-01,22,5,0")
+  expect verdict(tab) == "Line 3: This header has no column for warmth or rain."
+}
+
+test "a pasted divider keeps a header from the table below it, until she deletes it" {
+  tab = open_for_a_day()
+  oslo = "# Oslo\ndate,temp,wind,rain\n2026-01-01,22,5,0\n"
+  paste(tab, "{oslo}--- next file ---\n# Bergen\n2026-01-01,22,5,9")
+  expect verdict(tab)
+    == "Line 6: The first row should name the columns: date, warmth, wind and rain."
+  replace_in_text(tab, "--- next file ---\n", "")
+  expect listed_towns(tab) == ["Oslo", "Bergen"]
 }

@@ -2,11 +2,11 @@ import json
 import test_tabs { BrowserTab, css, open_tab, role, wait }
 import ./driver {
   Device, add_plan, advice, change_text, headline, in_turn, itinerary_rows, listed_plans, off_days,
-  open_in_turn, open_page, open_table, paste, remove_first_plan, summary, table_of, town_scores,
-  towns_visited,
+  open_for_a_day, open_in_turn, open_page, open_table, paste, remove_first_plan, summary, table_of,
+  town_scores, towns_visited,
 }
 import ./plans { Plans }
-import ./samples { be_in, date, stay_out }
+import ./samples { be_in, date, plain_header, stay_out }
 
 with test_tabs
 
@@ -151,6 +151,22 @@ test "a plan is kept, follows its town's name, and binds whichever of its days a
   change_text(tab, table_of(in_turn).replace("2026", "2027"))
   expect listed_plans(tab) == ["Be in Cedar Jan 5 – Jan 10, 2026 Not in use: its days are gone."]
   expect headline(tab) == "10 perfect days out of 10"
+}
+
+test "a plan may run over New Year" {
+  tab = open_for_a_day()
+  var text = "town,{plain_header}\n"
+  for day in date("2025-12-30").through(date("2026-01-02")) {
+    text += "Ash,{day},22,10,0\nBirch,{day},5,30,0\n"
+  }
+
+  change_text(tab, text)
+  add_plan(tab, Plan { ..be_in("Birch", 1, 1), first_day: date("2025-12-31") })
+  expect listed_plans(tab) == ["Be in Birch Dec 31, 2025 – Jan 1, 2026"]
+  expect headline(tab) == "2 perfect days out of 4"
+  expect summary(tab) == "Your plans cost 2 perfect days. Without them, you’d have 4."
+  expect itinerary_rows(tab)
+    == ["Ash Dec 30 1 of 1", "Birch Dec 31 – Jan 1 0 of 2", "Ash Jan 2 1 of 1"]
 }
 
 fn expect_no_route(tab: BrowserTab, why: Str) {

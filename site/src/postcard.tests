@@ -1,6 +1,7 @@
 import test_tabs { css, wait }
 import ./driver {
-  add_plan, card, day_x, joined_y, open_in_turn, open_table, open_three_towns, town_y,
+  add_plan, advice, card, change_text, day_x, joined_y, marked_days, open_for_a_day, open_in_turn,
+  open_table, open_three_towns, table_of, town_y, uneven_spells,
 }
 import ./samples { be_in, stay_out }
 
@@ -43,6 +44,18 @@ test "the arrow keys move from day to day and town to town, and stop at the edge
   expect card(tab)[0] == "Cove Jan 10"
   tab.press("shift+left")
   expect card(tab)[0] == "Cove Jan 3"
+}
+
+test "with no route, a day of the joined ribbon is marked but has no card, and a town's has one" {
+  tab = open_for_a_day()
+  change_text(tab, table_of(uneven_spells))
+  tab.type("Shortest stay", "11")
+  expect advice(tab) == "There’s no route to spend them on."
+  tab.press_in(css("#ribbons"), "right")
+  expect marked_days(tab) == [1]
+  expect card(tab) == ["Point at a ribbon, or use the arrow keys on it, to read a day’s weather."]
+  tab.press("down")
+  expect card(tab)[0] == "Ash Jan 2, a perfect day"
 }
 
 test "a day that the new records don't have is let go" {

@@ -1,7 +1,7 @@
 import test_tabs { BrowserTab, TestColor, css, wait }
 import ./driver {
-  add_plan, dawn_x, day_x, forgive, headline, joined_y, off_days, open_table, open_three_towns,
-  table_of, town_y, welcome_any_weather,
+  add_plan, dawn_x, day_x, forgive, headline, joined_y, marked_days, off_days, open_table,
+  open_three_towns, table_of, town_y, welcome_any_weather,
 }
 import ./samples { stay_out }
 
@@ -188,8 +188,5 @@ test "a perfect day that she misses is dimmer than one that she's there for" {
 test "a line marks the day that she points at" {
   tab = open_three_towns()
   tab.point_at(css("#ribbons"), day_x(tab, 4), town_y(0))
-  between_ribbons = (town_y(0) + town_y(1)) / 2.0
-  marked =
-    [3, 4, 5].filter(day => tab.color_at(css("#ribbons"), day_x(tab, day), between_ribbons).a > 0)
-  expect marked == [4]
+  expect marked_days(tab) == [4]
 }
