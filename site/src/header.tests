@@ -148,7 +148,7 @@ test "a named unit is the one that's used, however the name is put together" {
         "{title} [{name}] daily",
         "{title}Avg{capitalized}",
       ] {
-        expect find_column([column], measure, system)?.unit == unit
+        expect find_column([ColumnName(column)], measure, system)?.unit == unit
       }
     }
   }
