@@ -1,5 +1,15 @@
 fn described(row: Str, system: System = :metric) -> Text? {
-  Header.read(row.split(',').map(cell => "{cell}"), system)?.describe()
+  header = try Header.read(row.split(',').map(cell => "{cell}"), system)
+  if header.choice is :made(found) { found.describe() } else { none }
+}
+
+// The column that's chosen for each measure, even if the header is then refused.
+fn chosen(cells: [Text]) -> List<Column> {
+  names = cells.map(cell => ColumnName(cell))
+  Measure.all.map(measure => {
+    at = columns.choose(names, measure) else panic("it has every column")
+    column_for(measure, at, cells[at], :metric)
+  })
 }
 
 test "a column's name gives its unit, or else the system does" {
@@ -26,8 +36,10 @@ test "a station's name is preferred to its code" {
   expect Header.read(["STATION", "NAME", "DATE", "AWND", "PRCP", "TMAX"], :metric)?.town == 1
 }
 
-test "a row that lacks a column isn't a header" {
-  expect described(each("date,temp,wind", "temp,wind,rain", "Windsor,2026-01-01,1,2,3")) is none
+test "a row that lacks a measure is a flawed header, and one that lacks a date isn't a header" {
+  expect Header.read(["date", "temp", "wind"], :metric)?.choice == :flawed(:lacking([:rain]))
+  expect Header.read(["temp", "wind", "rain"], :metric) is none
+  expect Header.read(["Windsor", "2026-01-01", "1", "2", "3"], :metric) is none
 }
 
 test "“in” means inches in “Rain (in)”, but not in “Rain in town”" {
@@ -111,7 +123,8 @@ test "no bystander changes which columns are read, wherever it stands" {
         cells = wanted[..at] + [name] + wanted[at..]
         header = Header.read(cells, :metric) else panic("it has every column")
         town = header.town else panic("it has a town column")
-        expect [town, header.date, header.warmth.at, header.wind.at, header.rain.at].map(
+        :made(found) = header.choice else panic("it can be used")
+        expect [town, header.date, found.warmth.at, found.wind.at, found.rain.at].map(
           column => cells[column]
         ) == wanted
       }
@@ -148,7 +161,8 @@ test "a named unit is the one that's used, however the name is put together" {
         "{title} [{name}] daily",
         "{title}Avg{capitalized}",
       ] {
-        expect find_column([ColumnName(column)], measure, system)?.unit == unit
+        expect measure_named(ColumnName(column)) == measure
+        expect column_for(measure, 0, column, system).unit == unit
       }
     }
   }
@@ -167,7 +181,7 @@ test "kelvins, Beaufort and tenths are all known to be strange" {
   var cells: List<Text> = ["date", "temp", "wind force (km/h)", "rain"]
   cells[at] = name
   header = Header.read(cells, :metric) else panic("it has every column")
-  expect header.strange_column() == name
+  expect header.choice == :flawed(:strange_unit(name))
 }
 
 // Names in the page's own words, each with the ones that it has to be told from.
@@ -203,8 +217,8 @@ fn spelled(phrase: Str, spelling: Spelling) -> Text {
 // All that the page makes of a header, apart from how its names are spelled.
 fn meaning(names: [Text]) -> (Size, Size?, List<(Size, Unit)>, Bool) {
   header = Header.read(names, :metric) else panic("it has every column")
-  columns = [header.warmth, header.wind, header.rain].map(column => (column.at, column.unit))
-  (header.date, header.town, columns, header.strange_column() is none)
+  places = chosen(names).map(column => (column.at, column.unit))
+  (header.date, header.town, places, header.choice is :flawed(:strange_unit(_)))
 }
 
 test "a header means the same in camel case as with spaces or underscores" (

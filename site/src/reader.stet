@@ -4,7 +4,7 @@ import csv
 import time { Date }
 import unicode
 import ./cells { read_cell, read_date, spreadsheet_errors }
-import ./header { Column, Header, PartialHeader, filled_width }
+import ./header { Column, Columns, Header, filled_width }
 import ./sheet { Sheet, town_limit }
 import ./units { System }
 import ./weather { Amount, Measure, Weather }
@@ -27,7 +27,7 @@ type Reader {
   has_table_begun: Bool = false,
   doubt: Problem? = none,
   // Of the lines in doubt, the one that's most like a header, and its number.
-  likeliest: (PartialHeader, Int)? = none,
+  likeliest: (Header, Int)? = none,
   is_header_unused: Bool = false,
 }
 
@@ -94,11 +94,12 @@ fn Reader.is_title(self, line: Str, below: [Text]) -> Bool {
 fn Reader.is_partial_header(self, line: Str, below: [Text]) -> Bool {
   if @is_header_unused { return false }
   separator = csv.guess_separator(line)
-  partial = PartialHeader.read(split(line, separator)) else return false
+  names = split(line, separator)
+  partial = Header.read(names, @system) else return false
   for next in below {
     row = split(next, separator)
     width = filled_width(row)
-    if 1 < width <= partial.width and read_date(cell_at(row, partial.date)) is not none {
+    if 1 < width <= filled_width(names) and read_date(cell_at(row, partial.date)) is not none {
       return true
     }
 
@@ -112,7 +113,10 @@ fn Reader.is_partial_header(self, line: Str, below: [Text]) -> Bool {
 fn Reader.problem(self, message: Str) -> Problem { Problem { line: @line, message } }
 
 fn Reader.raise_doubt(self) {
-  if @likeliest is some((partial, line)) { fail Problem { line, message: partial.complaint() } }
+  if @likeliest is some((partial, line)) and partial.choice is :flawed(flaw) {
+    fail Problem { line, message: flaw.complaint() }
+  }
+
   if @doubt is some(problem) { fail problem }
 }
 
@@ -157,38 +161,38 @@ const separators: List<csv.Separator> = [',', ';', '\t', '|']
 // it, but seldom has another separator.
 fn Reader.header_separator(self, line: Str) -> csv.Separator? {
   separators
-    .filter(separator => Header.read(split(line, separator), @system) is not none)
+    .filter(separator => @is_whole_header(split(line, separator)))
     .min_by(
       separator => split(line, separator)
         .count(name => name.bytes.find_in(ascii_set(";\t|")) is not none)
     )
 }
 
+fn Reader.is_whole_header(self, cells: [Text]) -> Bool {
+  cells.size >= 4 and Header.read(cells, @system)?.lacking_count() == 0
+}
+
+// The header's columns, unless it can't be used.
+fn Reader.columns_of(self, header: Header) -> read Columns {
+  match header.choice {
+    :made(columns) => columns
+    :flawed(flaw) => fail @problem(flaw.complaint())
+  }
+}
+
 // Returns false if the line isn't a header.
 fn Reader.read_header(edit self, line: Str) -> Bool {
   separator = @header_separator(line) else csv.guess_separator(line)
-  names = split(line, separator)
-  if PartialHeader.read(names) is some(partial) {
-    if partial.lacking.size == 1 { fail @problem(partial.complaint()) }
-    if not (@likeliest is some((other, _)) and other.lacking.size < partial.lacking.size) {
-      @likeliest = (partial, @line)
+  header = Header.read(split(line, separator), @system) else return false
+  if header.lacking_count() > 1 {
+    if not (@likeliest is some((other, _)) and other.lacking_count() < header.lacking_count()) {
+      @likeliest = (header, @line)
     }
+
+    return false
   }
 
-  header = Header.read(names, @system) else return false
-  if header.strange_column() is some(name) {
-    fail @problem("“{name}” is in a unit that this page can’t convert.")
-  }
-
-  for measure in Measure.all {
-    column = header.column(measure)
-    rival = column.rival else continue
-    fail @problem(
-      "The {measure.name} could be “{column.name}” or “{rival}”. Rename the right one “{measure.name}”, with its unit."
-    )
-  }
-
-  @note(header.describe())
+  @note(@columns_of(header).describe())
   if @doubt.take() is some(doubt) {
     @note("Skipped the text from line {doubt.line} down to the header on line {@line}.")
   }
@@ -210,10 +214,11 @@ fn Reader.add_row(edit self, row: [Text], header: Header, date: Date) {
     )
   }
 
+  columns = @columns_of(header)
   weather = Weather {
-    warmth: @reading(row, header.warmth, :warmth),
-    wind: @reading(row, header.wind, :wind),
-    rain: @reading(row, header.rain, :rain),
+    warmth: @reading(row, columns.warmth, :warmth),
+    wind: @reading(row, columns.wind, :wind),
+    rain: @reading(row, columns.rain, :rain),
   }
 
   match @sheet.add(town, date, weather) {
