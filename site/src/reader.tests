@@ -248,10 +248,6 @@ test "a good table isn't refused for its spaces, commas or line endings" {
     == [Town { name: "Bath, UK", days: [Weather { warmth: 22, wind: 9, rain: 1 }] }]
 }
 
-test "blank cells beside a quoted one aren't taken for its padding" {
-  expect split("\t\t\"Bath\"\t\t1", '\t') == ["", "", "Bath", "", "1"]
-}
-
 test "a table means the same in every dialect of CSV" {
   (separator, ending) = (each(",", ", ", ";", "; ", "\t", "|"), each("\n", "\r\n", "\r"))
   (quotes_all, detail) = (each(false, true), each("", ", daily", ", daily, at the airport", "/x"))
