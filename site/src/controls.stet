@@ -138,24 +138,8 @@ view RangeControl(measure: Measure) {
   live dial = Dial(state.wishes.system, measure)
   live span: Span = state.wishes.spans.of(measure)
   live counts = @dial.histogram(state.shown_world.records, measure)
-  var thumbs = Range { low: @span.low, high: @span.high }
-
-  // The slider needs a var of its own, which has to follow a mood or another tab's change.
-  task follow_span {
-    restart on @span
-
-    @thumbs = Range { low: @span.low, high: @span.high }
-  }
-
-  action slide() {
-    restart if running
-
-    if await finger.is_deliberate() {
-      state.set_span(measure, Span { low: i16(@thumbs.low), high: i16(@thumbs.high) })
-    } else {
-      @thumbs = Range { low: @span.low, high: @span.high }
-    }
-  }
+  live range = Range { low: @span.low, high: @span.high }
+  var thumbs = @range
 
   // A thumb holds the number of its notch, and the slider takes no spoken value to give instead.
   task speak_limits {
@@ -174,15 +158,20 @@ view RangeControl(measure: Measure) {
       first_lit={Int(@span.low) - @dial.min}
       last_lit={Int(@span.high) - @dial.min}
     />
-    <range_slider.Slider
-      aria-label={measure.label}
-      low_label="Least {measure.name}"
-      high_label="Most {measure.name}"
-      min={@dial.min}
-      max={@dial.max}
-      value={edit @thumbs}
-      on.input={slide()}
-    />
+    <Thumbs
+      at={edit @thumbs}
+      setting={@range}
+      on.slide={state.set_span(measure, Span { low: i16(value.low), high: i16(value.high) })}
+    >
+      <range_slider.Slider
+        aria-label={measure.label}
+        low_label="Least {measure.name}"
+        high_label="Most {measure.name}"
+        min={@dial.min}
+        max={@dial.max}
+        value={edit @thumbs}
+      />
+    </Thumbs>
   </div>
 }
 
@@ -236,18 +225,28 @@ view StayControl() {
 }
 
 view LimitSlider(limit: Int, on.slide: Int, ...input) {
-  // Where a finger has put the thumb, until it's known whether that's a scroll.
-  var held: Int? = none
-  live thumb: Int = @held else limit
+  var thumb = limit
 
-  action slide(to: Int) {
-    restart if running
+  <Thumbs at={edit @thumb} setting={limit} on.slide={on.slide(value)}>
+    <input type="range" ... value={edit @thumb}/>
+  </Thumbs>
+}
 
-    @held = to
-    is_deliberate = await finger.is_deliberate()
-    @held = none
-    if is_deliberate { await on.slide(to) }
+// Goes round a slider, which moves `at` as soon as it's touched. If that was meant, it's passed on,
+// and if it was a scroll, the thumbs go back to her setting.
+view Thumbs<T: Copy + Equal>(edit at: T, setting: T, on.slide: T, children: view()) {
+  // A mood, an offer or another tab can change her setting too.
+  task follow_setting {
+    restart on setting
+
+    @at = setting
   }
 
-  <input type="range" ... value={@thumb} on.input={slide(value)}/>
+  action slide() {
+    restart if running
+
+    if await finger.is_deliberate() { await on.slide(@at) } else { follow_setting.restart() }
+  }
+
+  <div style.display="contents" on.input={slide()}>children()</div>
 }

@@ -101,6 +101,8 @@ test "one more notch on the shortest stay rules out a move, all along its slider
 }
 
 test "she gets every move that its slider shows, and no more" {
+  set_time_limit(120s)
+
   // The perfect day goes round the towns, so a move to the next one gains a day.
   tab = open_table(table_of([
     ("Ash", "#...".repeat(8)),

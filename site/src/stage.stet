@@ -64,23 +64,19 @@ view Ribbons() {
     aria-label="A ribbon for each town, with its perfect days in bloom. {state.journey.town_scores()}"
     style.height="{@layout.height()}px"
     tabindex="0"
-    on.pointerdown={choose(@layout.nearest_spot(event.x, event.y))}
-    on.pointermove={hover(@layout.nearest_spot(event.x, event.y))}
+    on.pointerdown={point_at(@layout.nearest_spot(event.x, event.y), is_press: true)}
+    on.pointermove={point_at(@layout.nearest_spot(event.x, event.y), is_press: false)}
     on.keydown={follow_key(event, @layout)}
     on.mount={ResizeObserver(_ => @width = F64(element.client_width)).observe(element)}
   ></canvas>
 }
 
-action choose(spot: Spot) {
-  restart if running
+// A move doesn't cancel a press that's still waiting.
+action point_at(spot: Spot, is_press: Bool) {
+  restart if running for is_press
 
-  if await finger.is_deliberate() { cursor.choose(spot) }
-}
-
-action hover(spot: Spot) {
-  restart if running
-
-  if await finger.is_deliberate() { cursor.hover(spot) }
+  if not await finger.is_deliberate() { return }
+  if is_press { cursor.choose(spot) } else { cursor.hover(spot) }
 }
 
 fn follow_key(event: KeyEvent, layout: Layout) {
