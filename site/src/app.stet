@@ -12,11 +12,14 @@ import ./state
 with Lettering = CanvasLettering {}
 
 view Page() {
+  // The styles need this to stick the panel in the window, and the day's card above it on a phone.
+  var controls_height = 0.0
+
   <div class="page dark" on.mount={finger.watch()}>
     <Masthead/>
-    <main>
+    <main style.--controls-height="{@controls_height}px">
       <Stage/>
-      <Controls/>
+      <Controls on.resize={@controls_height = value}/>
       <div class="trip"><RouteMap/><Itinerary/></div>
     </main>
     <PlanDialog/>

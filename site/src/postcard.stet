@@ -3,7 +3,6 @@ import browser
 import icons { Icon }
 import ./calendar { short_date }
 import ./colors
-import ./controls
 import ./cursor
 import ./ideal { Fit }
 import ./state
@@ -21,7 +20,7 @@ table verdict(measure: Measure, fit: Fit) -> Str {
 }
 
 pub view Postcard() {
-  <div class="postcard" style.--controls-height="{controls.panel_height}px">
+  <div class="postcard">
     <div
       class="message"
       class.planned={not state.journey.bindings.is_empty()}
