@@ -54,7 +54,7 @@ task tour {
 }
 
 task stop_without_route {
-  run while @is_touring and state.journey.route is none
+  run while @is_touring and state.journey.route() is none
 
   stop_tour()
 }

@@ -9,6 +9,8 @@ import ./plans { Plans, are_bindings }
 import ./route { Limits, Stay, is_best_score, none_fits, perfect_days, perfect_days_in }
 import ./weather { Records }
 
+pub type Outcome = found(BestRoute) | blocked(Obstacle)
+
 pub type Journey {
   pub readonly records: Records,
   pub readonly ideal: Ideal,
@@ -16,19 +18,15 @@ pub type Journey {
   plans: Plans,
   pub readonly matches: Matches,
   pub readonly bindings: List<Binding>,
-  pub readonly route: BestRoute?,
-  // There's one just when there's no route.
-  obstacle: Obstacle?,
+  pub readonly outcome: Outcome,
 }
   claim are_matches(@matches, @records, @ideal) and are_bindings(@bindings, @plans, @records)
   claim if @bindings.is_empty() {
-    (@route is none) == (@records.day_count < @limits.shortest_stay)
+    (@outcome is :blocked(_)) == (@records.day_count < @limits.shortest_stay)
   }
-  claim if @route is some(best) {
-    is_best_route(best, @matches, @limits, @bindings) and @obstacle is none
-  } else {
-    none_fits(@matches, @limits, @bindings)
-      and @obstacle is some(reason)
+  claim match @outcome {
+    :found(best) => is_best_route(best, @matches, @limits, @bindings)
+    :blocked(reason) => none_fits(@matches, @limits, @bindings)
       and obstacle.is_first(reason, @matches, @limits, @bindings)
   }
 
@@ -46,29 +44,36 @@ pub fn Journey.new(
     and result.plans == plans
 
   (matches, bindings) = (Matches(records, ideal), plans.bindings(records))
-  best = planner.best_route(matches, limits, bindings)
-  reason: Obstacle? = if best is none { obstacle.find(matches, limits, bindings) } else { none }
-  Journey { records, ideal, limits, plans, matches, bindings, route: best, obstacle: reason }
+  outcome: Outcome = match planner.best_route(matches, limits, bindings) {
+    some(best) => :found(best)
+    none => :blocked(obstacle.find(matches, limits, bindings))
+  }
+
+  Journey { records, ideal, limits, plans, matches, bindings, outcome }
+}
+
+pub fn Journey.route(self) -> read BestRoute? {
+  if @outcome is :found(best) { best } else { none }
 }
 
 // Limits that would give a route, if it's only hers that stand in the way.
 pub fn Journey.offer(self) -> Limits? {
   claim if result is some(limits) {
-    @route is none and not none_fits(@matches, limits, @bindings)
+    @route() is none and not none_fits(@matches, limits, @bindings)
   }
 
-  if @obstacle is some(:tight_limits(limits)) { limits } else { none }
+  if @outcome is :blocked(:tight_limits(limits)) { limits } else { none }
 }
 
 // This is empty if there's no route.
 pub fn Journey.stays(self) -> [Stay] {
-  claim if @route is some(best) { result == best.stays } else { result.is_empty() }
+  claim if @route() is some(best) { result == best.stays } else { result.is_empty() }
 
-  if @route is some(best) { best.stays } else { [] }
+  if @route() is some(best) { best.stays } else { [] }
 }
 
 pub fn Journey.town_on(self, day: Int) -> Size? {
-  claim (result is not none) == (@route is not none and 0 <= day < @records.day_count)
+  claim (result is not none) == (@route() is not none and 0 <= day < @records.day_count)
   claim if result is some(town) { town < @records.towns.size }
   claim every stay in @stays() {
     if stay.covers(day) { result == stay.town }
@@ -78,7 +83,7 @@ pub fn Journey.town_on(self, day: Int) -> Size? {
   claim if result is some(town) { @plans.allow(@records, town, day) }
 
   // Just one stay covers a recorded day, so the first that does is the only one.
-  prove if @route is not none and 0 <= day < @records.day_count {
+  prove if @route() is not none and 0 <= day < @records.day_count {
     @stays().count(stay => stay.covers(day)) == 1
   }
 
@@ -94,7 +99,7 @@ pub fn Journey.town_score(self, town: Size) -> Int {
   @matches.count(town, 0, @matches.day_count)
 }
 
-fn Journey.best_home(self) -> Size {
+fn Journey.best_town(self) -> Size {
   claim result < @records.towns.size
   claim every town in 0..@records.towns.size { @town_score(town) <= @town_score(result) }
 
@@ -119,7 +124,7 @@ spec fn Journey.happy_days(self, before: Int) -> Int {
 
 // Counting day by day agrees with counting stay by stay, as far as any day of stay `at`.
 proof fn counts_agree(journey: Journey, stays: [Stay], at: Int, day: Size) {
-  require journey.route is some(best) and stays == best.stays
+  require journey.route() is some(best) and stays == best.stays
   require 0 <= at < stays.size and stays[at].from <= day <= stays[at].to
   claim journey.happy_days(day)
     == perfect_days(stays[..at], journey.matches)
@@ -137,12 +142,12 @@ proof fn counts_agree(journey: Journey, stays: [Stay], at: Int, day: Size) {
 
 pub fn Journey.headline(self) -> Text {
   // It promises just as many perfect days as she'd have if she lived the route, a day at a time.
-  claim if @route is some(best) {
+  claim if @route() is some(best) {
     best.score == @happy_days(@records.day_count)
       and result == "{best.score.with_noun("perfect day")} out of {@records.day_count}"
   }
 
-  best = @route else return "No route fits"
+  best = @route() else return "No route fits"
   proof counts_agree(self, best.stays, best.stays.size - 1, @records.day_count)
   "{best.score.with_noun("perfect day", "perfect days")} out of {@records.day_count}"
 }
@@ -151,7 +156,7 @@ pub fn Journey.headline(self) -> Text {
 pub proof fn forgiving_costs_nothing(off: Journey, on: Journey) {
   require on.ideal == Ideal { ..off.ideal, forgives_off_day: true }
   require on.records == off.records and on.limits == off.limits and on.plans == off.plans
-  claim if off.route is some(before) { on.route is some(after) and after.score >= before.score }
+  claim if off.route() is some(before) { on.route() is some(after) and after.score >= before.score }
 
   // Her old route still fits, and each of its stays has at least the perfect days that it had.
   stays = off.stays()
@@ -170,20 +175,25 @@ pub proof fn forgiving_costs_nothing(off: Journey, on: Journey) {
 const no_such_day: Text = "No town ever has such a day. Try widening a range."
 
 pub fn Journey.summary(self) -> Text {
-  claim if @route is some(best) and not @bindings.is_empty() { @tells_cost(result, best) }
+  claim if @route() is some(best) and not @bindings.is_empty() { @tells_cost(result, best) }
 
-  if @obstacle is some(reason) { return @explain(reason) }
-  best = @route else panic("there's a route unless there's an obstacle")
-  if not @bindings.is_empty() { return @cost_of_plans(best) }
+  match @outcome {
+    :blocked(reason) => @explain(reason)
+    :found(best) if not @bindings.is_empty() => @cost_of_plans(best)
+    :found(best) => @gain_by_moving(best)
+  }
+}
+
+fn Journey.gain_by_moving(self, best: BestRoute) -> Text {
   if best.score == 0 { return no_such_day }
-  home = @best_home()
+  town = @best_town()
   moves = Int(best.stays.size) - 1
   if moves == 0 {
-    return "Within these limits, nothing beats staying in {@town_name(home)}."
+    return "Within these limits, nothing beats staying in {@town_name(town)}."
   }
 
-  "With {moves.with_noun("move", "moves")}, that’s {best.score - @town_score(home)} more than"
-    + " staying put in {@town_name(home)}, the best single town."
+  "With {moves.with_noun("move", "moves")}, that’s {best.score - @town_score(town)} more than"
+    + " staying put in {@town_name(town)}, the best single town."
 }
 
 fn Journey.explain(self, reason: Obstacle) -> Text {
@@ -203,7 +213,7 @@ fn Journey.explain(self, reason: Obstacle) -> Text {
 
 // The best score with the same limits and no plans. Her plans never add to it.
 fn Journey.free_score(self, best: BestRoute) -> Int {
-  proved require @route == best
+  proved require @route() == best
   claim is_best_score(result, @limits.most_moves, @matches, @limits, []) and result >= best.score
 
   planner.best_route(@matches, @limits, [])?.score else panic("her own route is a route")
@@ -224,7 +234,7 @@ spec fn is_price(text: Str, cost: Int) -> Bool {
 }
 
 fn Journey.cost_of_plans(self, best: BestRoute) -> Text {
-  proved require @route == best
+  proved require @route() == best
   claim @tells_cost(result, best)
 
   prove every stay in best.stays { perfect_days_in(stay, @matches) >= 0 }
@@ -247,7 +257,7 @@ fn price(free: Int, score: Int) -> Text {
 pub fn Journey.advice_on_moves(self) -> Text {
   // If she uses all of her moves, it says what the best route with one fewer would lose, or that no
   // such route keeps her plans.
-  claim if @route is some(best)
+  claim if @route() is some(best)
       and @limits.most_moves > 0
       and best.stays.size > @limits.most_moves {
     if is_best_score(none, @limits.most_moves - 1, @matches, @limits, @bindings) {
@@ -260,7 +270,7 @@ pub fn Journey.advice_on_moves(self) -> Text {
     }
   }
 
-  best = @route else return "There’s no route to spend them on."
+  best = @route() else return "There’s no route to spend them on."
   (scores, moves) = (best.scores_by_moves, Int(best.stays.size) - 1)
   spare = Int(scores.size) - 1 - moves
   if spare > 0 {

@@ -75,7 +75,7 @@ test "the summary agrees with the route, even when towns tie" (
   )
   counts = sketch.map(line => line.bytes.count(mark => mark == '#'))
   most = counts.max() else panic("there are three towns")
-  home = counts.find(most) else panic("one of them has the most")
+  best_town = counts.find(most) else panic("one of them has the most")
 
   journey = sketched_journey(sketch, stays - 1, shortest_stay)
   route = journey.stays()
@@ -86,6 +86,7 @@ test "the summary agrees with the route, even when towns tie" (
     expect journey.summary().ends_with("nothing beats staying in Town {route[0].town}.")
   } else {
     expect journey.summary().starts_with("With {route.size - 1} move")
-    expect journey.summary().contains("that’s {score - most} more than staying put in Town {home},")
+    expect journey.summary()
+      .contains("that’s {score - most} more than staying put in Town {best_town},")
   }
 }

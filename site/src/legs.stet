@@ -39,7 +39,7 @@ pub fn of(journey: Journey) -> List<Leg> {
     days_between(result[i - 1].last_day, result[i].first_day) == 1
   }
 
-  claim if journey.route is not none {
+  claim if journey.route() is not none {
     result.size > 0
       and days_between(journey.records.first_date, result[0].first_day) == 0
       and days_between(journey.records.first_date, result[result.size - 1].last_day) + 1
@@ -49,7 +49,7 @@ pub fn of(journey: Journey) -> List<Leg> {
   // It keeps both limits, and adds up to the headline.
   claim result.size <= journey.limits.most_moves + 1
   claim every leg in result { leg.days >= journey.limits.shortest_stay }
-  claim if journey.route is some(best) { result.sum(leg => leg.perfect_days) == best.score }
+  claim if journey.route() is some(best) { result.sum(leg => leg.perfect_days) == best.score }
 
   legs = journey.stays().map(stay => leg_of(stay, journey))
   prove legs.map(leg => leg.perfect_days)

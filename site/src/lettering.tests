@@ -77,8 +77,8 @@ test "each piece of the joined ribbon has its town's name under its middle"
   expect words.count(word => word.at.y == caption_y) == 2
   expect near(words, day_x(tab, 3), caption_y, 1.0) == ["Ash"]
   expect near(words, day_x(tab, 8), caption_y, 1.0) == ["Birch"]
-  at_home = painted_by(tab, () => tab.type("Most moves", "0"))
-  expect near(at_home, (day_x(tab, 4) + day_x(tab, 5)) / 2.0, caption_y, 1.0) == ["Cove"]
+  staying_put = painted_by(tab, () => tab.type("Most moves", "0"))
+  expect near(staying_put, (day_x(tab, 4) + day_x(tab, 5)) / 2.0, caption_y, 1.0) == ["Cove"]
 }
 
 test "a few days are dated where each begins" with test_tabs, Lettering = FakeLettering {} {

@@ -38,7 +38,7 @@ pub view Postcard() {
     </div>
     <button
       class="small"
-      disabled={state.journey.route is none}
+      disabled={state.journey.route() is none}
       on.click={if cursor.is_touring { cursor.stop_tour() } else { cursor.start_tour() }}
     >
       if cursor.is_touring {

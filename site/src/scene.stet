@@ -74,7 +74,7 @@ fn shade(pen: Pen, depth: F64) {
 
 // A line of tacking shows where the joined ribbon will be. With no route, it holds bare cloth.
 fn Scene.paint_landing_place(self, pen: Pen) {
-  route = @show.journey.route
+  route = @show.journey.route()
   labels.paint_title(pen, @layout, joined_lane, "Your year", colors.gold, route?.score)
   pen.begin_path()
   ribbon.add_outline(pen, @layout, joined_lane, 0, @layout.day_count)
