@@ -5,6 +5,7 @@ import ./calendar { short_date }
 import ./colors
 import ./cursor
 import ./ideal { Fit }
+import ./sentences
 import ./state
 import ./weather { Measure, Weather }
 
@@ -81,5 +82,5 @@ view Day(day: Size, town: Size) {
       <small>"{measure.label}: {verdict(measure, fit)}"</small>
     </p>
   }
-  if state.journey.plan_note(town, day) is some(note) { <p class="note">{note}</p> }
+  if sentences.plan_note(state.journey, town, day) is some(note) { <p class="note">{note}</p> }
 }

@@ -4,6 +4,7 @@ import widgets/range_slider { Range }
 import ./bars { Bars }
 import ./dial { Dial, Span }
 import ./finger
+import ./sentences
 import ./state
 import ./weather { Measure }
 import ./wishes { move_limit, stay_limit }
@@ -61,7 +62,7 @@ pub view MovesControl() {
       limit={@moves}
       on.slide={state.set_most_moves(value)}
     />
-    <small>{state.journey.advice_on_moves()}</small>
+    <small>{sentences.advice_on_moves(state.journey)}</small>
   </div>
 }
 

@@ -10,14 +10,15 @@ import ./playback
 import ./postcard { Postcard }
 import ./route { Limits }
 import ./scene { Scene }
+import ./sentences
 import ./state
 
 pub view Stage() {
   <section class="stage">
     <header>
       <hgroup id="outcome" role="status" tabindex="-1">
-        <h2>{state.journey.headline()}</h2>
-        <p>{state.journey.summary()}</p>
+        <h2>{sentences.headline(state.journey)}</h2>
+        <p>{sentences.summary(state.journey)}</p>
       </hgroup>
       <button class="ghost replay" on.click={playback.replay()}>
         <Icon name={icons.rotate_ccw}/>"Replay"
@@ -61,7 +62,7 @@ view Ribbons() {
   <canvas
     id="ribbons"
     role="img"
-    aria-label="A ribbon for each town, with its perfect days in bloom. {state.journey.town_scores()}"
+    aria-label="A ribbon for each town, with its perfect days in bloom. {sentences.town_scores(state.journey)}"
     style.height="{@layout.height()}px"
     tabindex="0"
     on.pointerdown={point_at(@layout.nearest_spot(event.x, event.y), is_press: true)}
