@@ -14,9 +14,11 @@ pub data Columns { warmth: Column, wind: Column, rain: Column }
 
 pub data Column { at: Size, name: Text, unit: Unit }
 
+pub type SomeMeasures = List<Measure> where it.size > 0
+
 // Why a header can't be used. If it has several flaws, she's told of the first of these.
 pub type Flaw =
-  | lacking(measures: List<Measure>)
+  | lacking(measures: SomeMeasures)
   | strange_unit(name: Text)
   | unsure(measure: Measure, chosen: Text, rival: Text)
 
@@ -29,7 +31,7 @@ pub fn Flaw.complaint(self) -> Text {
   }
 }
 
-fn one_of(measures: [Measure]) -> Text {
+fn one_of(measures: SomeMeasures) -> Text {
   names = measures.map(measure => "{measure.name}")
   (others, last) = (names[..names.size - 1].join(", "), names[names.size - 1])
   if others.is_empty() { last } else { "{others} or {last}" }
