@@ -1,11 +1,32 @@
 import test_tabs { BrowserTab, css }
 import ./driver {
-  add_plan, dawn_x, forgive, headline, itinerary_rows, open_table, open_three_towns, summary,
+  add_plan, change_text, dawn_x, forgive, headline, itinerary_rows, open_page, open_table,
+  open_three_towns, summary,
 }
 import ./plans { Plan }
 import ./samples { date }
 
 with test_tabs
+
+const readme_table = """
+  town, date, warmth (°C), wind (km/h), rain (mm)
+  Lisbon, 2026-04-01, 19.5, 14, 0
+  Lisbon, 2026-04-02, 21, 12, 0
+  Lisbon, 2026-04-03, 17, 26, 3.2
+  Lisbon, 2026-04-04, 16, 30, 8
+  Kyoto, 2026-04-01, 15.1, 9,
+  Kyoto, 2026-04-02, 16, 8, 2
+  Kyoto, 2026-04-03, 20.4, 7, 0
+  Kyoto, 2026-04-04, 22, 6, 0
+  """
+
+test "the README's example gives the headline and the route that it says" {
+  tab = open_page()
+  tab.type("Shortest stay", "2")
+  change_text(tab, readme_table)
+  expect headline(tab) == "4 perfect days out of 4"
+  expect itinerary_rows(tab) == ["Lisbon Apr 1 – Apr 2 2 of 2", "Kyoto Apr 3 – Apr 4 2 of 2"]
+}
 
 test "the page fits a phone, with the controls in sight beside the ribbons" {
   tab = open_three_towns()
